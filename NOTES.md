@@ -1,0 +1,20 @@
+# Notes
+
+## Open questions
+- **Is a parent part of a span that ends inside its branch?** A span from 2 through 3.1 passes the
+  heading of 3, but not 3.2. I took it that the span holds the heading. No run of whole branches can
+  say that, so the rewritten list has a heading-only entry for it, and nothing is lost.
+- **What can be subtracted?** A position from a position, and an offset from an offset. An offset
+  can't be subtracted from a position, since going up forgets where it started.
+- **What happens to a reference outside the branch that's rebased?** I refuse the whole set, because
+  a reference that stayed behind could collide with one that moved.
+
+## Rules that must always hold
+1. Adding the difference of two positions to the first gives exactly the second.
+2. Positions sort in reading order, with a parent ahead of its children.
+3. An offset that would climb above the root or before the first sibling is refused, and a number
+   never wraps around.
+4. A chain of offsets ends where taking them one at a time does.
+5. Rebasing loses no reference, and keeps the references in order and the same distance apart.
+6. Joining, intersecting or rewriting spans never adds or loses a position.
+7. No shorter list of runs covers the same span.

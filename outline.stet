@@ -1,0 +1,4 @@
+// Arithmetic on the dotted numbers of an outline, such as 3.2.1. Nothing here needs the outline
+// itself, so every position is taken to exist.
+
+pub module
