@@ -2,3 +2,7 @@
 // itself, so every position is taken to exist.
 
 pub module
+
+must only panic explicitly
+
+part position

@@ -1,0 +1,17 @@
+// The laws that relate several calls. This file is only here for its proofs, and has no
+// "pub module" line, so the package's users can't import it.
+import ./outline { Position }
+
+pub proof fn a_parent_sorts_ahead_of_its_descendants(parent: Position, descendant: Position) {
+  require descendant.is_in_branch(parent), descendant != parent
+
+  claim parent < descendant
+}
+
+// All of a sibling's branch is read before any of a later sibling's.
+pub proof fn branches_sort_by_their_numbers(a: Position, b: Position, level: Size) {
+  require level < a.depth(), level < b.depth()
+  require a.numbers[..level] == b.numbers[..level], a.numbers[level] < b.numbers[level]
+
+  claim a < b
+}

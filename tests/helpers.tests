@@ -1,0 +1,20 @@
+import outline { Position }
+
+pub const max_number = Int.max_value()
+
+pub fn at(text: Str) -> Position {
+  Position.parse(text) catch e { panic("{text}: {e}") }
+}
+
+// Lists an outline in which each item has `width` children, as a reader would meet its items.
+pub fn full_outline(width: Int, depth: Int) -> List<Position> {
+  var positions = List<Position>()
+  add_branch(edit positions, Position.root(), width, depth)
+  positions
+}
+
+fn add_branch(edit positions: List<Position>, top: Position, width: Int, depth: Int) {
+  positions.push(top)
+  if top.depth() == depth { return }
+  for number in 1..=width { add_branch(edit positions, top.child(number), width, depth) }
+}
