@@ -1,6 +1,6 @@
 // The laws that relate several calls. This file is only here for its proofs, and has no
 // "pub module" line, so the package's users can't import it.
-import ./outline { Position }
+import ./outline { Offset, Position }
 
 pub proof fn a_parent_sorts_ahead_of_its_descendants(parent: Position, descendant: Position) {
   require descendant.is_in_branch(parent), descendant != parent
@@ -14,4 +14,12 @@ pub proof fn branches_sort_by_their_numbers(a: Position, b: Position, level: Siz
   require a.numbers[..level] == b.numbers[..level], a.numbers[level] < b.numbers[level]
 
   claim a < b
+}
+
+pub proof fn adding_the_difference_gives_the_second(first: Position, second: Position) {
+  claim first.plus(second.minus(first)) == second
+}
+
+pub proof fn the_difference_climbs_least(start: Position, offset: Offset) {
+  claim if start.plus(offset) returns end { end.minus(start).up <= offset.up }
 }
