@@ -74,3 +74,43 @@ pub fn Position.minus(self, start: Position) -> Offset {
     down: @numbers[shared + 1..],
   }
 }
+
+// Returns one offset that ends where this one followed by `next` does. It keeps only the net move,
+// so going back 5 and then on 5 is staying put, which is allowed even at the first sibling. It only
+// fails if there's no position from which the two could be taken in turn.
+pub fn Offset.then(self, next: Offset) -> Offset fails OffsetError {
+  // The next offset stays within this one's path down.
+  if next.up < @down.size {
+    return Offset { up: @up, along: @along, down: Position { numbers: @down }.plus(next).numbers }
+  }
+
+  // It comes back to the level that this one moved along.
+  if next.up == @down.size {
+    return Offset { up: @up, along: add_along(@along, next.along), down: next.down }
+  }
+
+  // It climbs past that level, so which sibling this one chose no longer matters.
+  up = Size.of(@up + next.up - @down.size) else fail :above_root
+  Offset { ..next, up }
+}
+
+// Undoes a chain, by returning the offset that has to follow `first` to make this one. It's none
+// if there's no such offset, as when `first` climbs higher, and so forgets a number that this
+// keeps.
+pub fn Offset.minus(self, first: Offset) -> Offset? {
+  claim if result is some(rest) { first.then(rest) == self }
+  claim every rest: Offset {
+    if first.then(rest) returns whole and whole == self { result is not none }
+  }
+
+  if @up < first.up { return none }
+  if @up > first.up {
+    return Offset { ..self, up: try Size.of(first.down.size + @up - first.up) }
+  }
+
+  if @along != first.along {
+    return Offset { up: first.down.size, along: try @along.checked_sub(first.along), down: @down }
+  }
+
+  Position { numbers: @down }.minus(Position { numbers: first.down })
+}

@@ -23,3 +23,20 @@ pub proof fn adding_the_difference_gives_the_second(first: Position, second: Pos
 pub proof fn the_difference_climbs_least(start: Position, offset: Offset) {
   claim if start.plus(offset) returns end { end.minus(start).up <= offset.up }
 }
+
+pub proof fn a_chain_ends_where_its_steps_do(start: Position, first: Offset, second: Offset) {
+  claim if start.plus(first) returns middle and middle.plus(second) returns end {
+    start.plus(first.then(second)) == end
+  }
+}
+
+// Chaining can hide a first step that would be refused, but never a second one.
+pub proof fn a_chain_is_refused_if_its_second_step_is(
+  start: Position,
+  first: Offset,
+  second: Offset,
+) {
+  claim if start.plus(first) returns middle and first.then(second) returns chain {
+    if middle.plus(second) fails _ { start.plus(chain) fails _ }
+  }
+}
