@@ -5,4 +5,4 @@ pub module
 
 must only panic explicitly
 
-part position, offset
+part position, offset, rebase

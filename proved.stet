@@ -40,3 +40,15 @@ pub proof fn a_chain_is_refused_if_its_second_step_is(
     if middle.plus(second) fails _ { start.plus(chain) fails _ }
   }
 }
+
+pub proof fn rebasing_keeps_order_and_distance(
+  a: Position,
+  b: Position,
+  old_parent: Position,
+  new_parent: Position,
+) {
+  claim if a.rebased(old_parent, new_parent) is some(new_a)
+      and b.rebased(old_parent, new_parent) is some(new_b) {
+    (new_a < new_b) == (a < b) and (new_a == new_b) == (a == b) and new_b.minus(new_a) == b.minus(a)
+  }
+}

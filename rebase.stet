@@ -1,0 +1,38 @@
+// Moving references from under one parent to under another.
+
+part of outline
+
+// Returns where this position would be if `old_parent` were renumbered as `new_parent`. It's none
+// if this isn't `old_parent` or one of its descendants.
+pub fn Position.rebased(self, old_parent: Position, new_parent: Position) -> Position? {
+  claim (result is not none) == @is_in_branch(old_parent)
+  claim if result is some(moved) {
+    moved.numbers == new_parent.numbers + @numbers[old_parent.depth()..]
+  }
+
+  path = try @numbers.strip_prefix(old_parent.numbers)
+  Position { numbers: new_parent.numbers + path }
+}
+
+// The first reference that isn't in the branch that's being rebased.
+pub data OutsideBranch { reference: Position }
+
+pub OutsideBranch is Shown {
+  fn text(self) -> Text { "{@reference} is outside the branch that's being rebased" }
+}
+
+// Rebases each reference, and returns them in the order that they were given. One that's outside
+// the old parent's branch is refused, since it could collide with a moved one if it stayed behind.
+pub fn rebase(references: [Position], old_parent: Position, new_parent: Position) -> List<Position>
+    fails OutsideBranch {
+  claim fails == references.any(reference => not reference.is_in_branch(old_parent))
+  claim if succeeds {
+    result.size == references.size and every i, reference in references {
+      result[i].numbers == new_parent.numbers + reference.numbers[old_parent.depth()..]
+    }
+  }
+
+  references.map(reference => {
+    reference.rebased(old_parent, new_parent) else fail OutsideBranch { reference }
+  })
+}
