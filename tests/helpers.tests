@@ -1,10 +1,14 @@
-import outline { Position }
+import outline { Position, Span }
 
 pub const max_number = Int.max_value()
 
 pub fn at(text: Str) -> Position {
   Position.parse(text) catch e { panic("{text}: {e}") }
 }
+
+pub fn through(first: Str, last: Str) -> Span { Span.through(at(first), at(last)) }
+
+pub fn until(start: Str, end: Str) -> Span { Span.until(at(start), at(end)) }
 
 // Lists an outline in which each item has `width` children, as a reader would meet its items.
 pub fn full_outline(width: Int, depth: Int) -> List<Position> {
