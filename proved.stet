@@ -1,6 +1,6 @@
 // The laws that relate several calls. This file is only here for its proofs, and has no
 // "pub module" line, so the package's users can't import it.
-import ./outline { Offset, Position }
+import ./outline { Offset, Position, Span }
 
 pub proof fn a_parent_sorts_ahead_of_its_descendants(parent: Position, descendant: Position) {
   require descendant.is_in_branch(parent), descendant != parent
@@ -50,5 +50,15 @@ pub proof fn rebasing_keeps_order_and_distance(
   claim if a.rebased(old_parent, new_parent) is some(new_a)
       and b.rebased(old_parent, new_parent) is some(new_b) {
     (new_a < new_b) == (a < b) and (new_a == new_b) == (a == b) and new_b.minus(new_a) == b.minus(a)
+  }
+}
+
+// So two spans are only left unjoined if joining them would add a position.
+pub proof fn a_gap_has_a_position_in_it(earlier: Span, later: Span) {
+  claim if earlier.has_gap_before(later) {
+    earlier.end is some(gap)
+      and earlier.start < gap < later.start
+      and not earlier.contains(gap)
+      and not later.contains(gap)
   }
 }

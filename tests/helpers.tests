@@ -22,3 +22,15 @@ fn add_branch(edit positions: List<Position>, top: Position, width: Int, depth: 
   if top.depth() == depth { return }
   for number in 1..=width { add_branch(edit positions, top.child(number), width, depth) }
 }
+
+// Every span whose ends are in a small outline.
+pub fn small_spans(width: Int, depth: Int) -> List<Span> {
+  positions = full_outline(width, depth)
+  var spans = List<Span>()
+  for i, start in positions {
+    for end in positions[i + 1..] { spans.push(Span.until(start, end)) }
+    spans.push(Span.through(start, Position.root()))
+  }
+
+  spans
+}

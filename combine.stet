@@ -1,0 +1,70 @@
+// Joining and intersecting spans.
+
+part of outline
+
+// Returns the positions that are in both spans, or none if there aren't any.
+pub fn Span.intersect(self, other: Span) -> Span? {
+  claim every position: Position {
+    (result is some(both) and both.contains(position))
+      == (@contains(position) and other.contains(position))
+  }
+
+  Span.of(max(@start, other.start), if @ends_after(other) { other.end } else { @end })
+}
+
+// Returns the positions that are in either span, or none if there's a gap between the two. There's
+// one between 1.9 and 2, since the outline may have a 1.10.
+pub fn Span.join(self, other: Span) -> Span? {
+  claim (result is none) == (@has_gap_before(other) or other.has_gap_before(self))
+  claim if result is some(joined) {
+    every position: Position {
+      joined.contains(position) == (@contains(position) or other.contains(position))
+    }
+  }
+
+  if @has_gap_before(other) or other.has_gap_before(self) { return none }
+  Span { start: min(@start, other.start), end: if @ends_after(other) { @end } else { other.end } }
+}
+
+// Joins spans that are given in any order. It returns them in reading order, with a gap between
+// each and the next.
+pub fn join_all(spans: [Span]) -> List<Span> {
+  claim every position: Position {
+    result.any(span => span.contains(position)) == spans.any(span => span.contains(position))
+  }
+
+  claim every i in 1..result.size { result[i - 1].has_gap_before(result[i]) }
+
+  sorted = spans.sorted_by(span => span.start)
+  prove every j in 0..sorted.size {
+    every i in 0..j { sorted[i].start <= sorted[j].start }
+  }
+
+  var joined = List<Span>()
+  for done, span in sorted {
+    invariant every i in 1..joined.size { joined[i - 1].has_gap_before(joined[i]) }
+    invariant if joined.last() is some(last) {
+      every i in done..sorted.size { last.start <= sorted[i].start }
+    }
+
+    invariant every position: Position {
+      joined.any(each => each.contains(position))
+        == sorted[..done].any(each => each.contains(position))
+    }
+
+    if edit joined.last() is some(last) and last.join(span) is some(longer) {
+      last = longer
+    } else {
+      joined.push(span)
+    }
+  }
+
+  joined
+}
+
+// Whether some position comes after all of this span and before all of `later`.
+pub fn Span.has_gap_before(self, later: Span) -> Bool { @end is some(end) and end < later.start }
+
+fn Span.ends_after(self, other: Span) -> Bool {
+  other.end is some(other_end) and is_before_end(other_end, @end)
+}
