@@ -62,6 +62,17 @@ pub fn join_all(spans: [Span]) -> List<Span> {
   joined
 }
 
+// Whether every position of this span is in `outer` too.
+pub fn Span.is_within(self, outer: Span) -> Bool {
+  claim result == every position: Position {
+    if @contains(position) { outer.contains(position) }
+  }
+
+  prove @contains(@start)
+  prove if outer.end is some(end) { not outer.contains(end) }
+  outer.start <= @start and not @ends_after(outer)
+}
+
 // Whether some position comes after all of this span and before all of `later`.
 pub fn Span.has_gap_before(self, later: Span) -> Bool { @end is some(end) and end < later.start }
 

@@ -36,3 +36,26 @@ pub fn rebase(references: [Position], old_parent: Position, new_parent: Position
     reference.rebased(old_parent, new_parent) else fail OutsideBranch { reference }
   })
 }
+
+// Returns the span of this one's rebased positions, or none if any of them is outside the old
+// parent's branch.
+pub fn Span.rebased(self, old_parent: Position, new_parent: Position) -> Span? {
+  claim (result is not none) == @is_within(Span.branch(old_parent))
+  claim if result is some(moved) { moved.is_within(Span.branch(new_parent)) }
+  claim if result is some(moved) {
+    every position: Position {
+      if position.rebased(old_parent, new_parent) returns some(new_position) {
+        moved.contains(new_position) == @contains(position)
+      }
+    }
+  }
+
+  start = try @start.rebased(old_parent, new_parent)
+  if @ends_after(Span.branch(old_parent)) { return none }
+  if @end is some(end) and end.rebased(old_parent, new_parent) is some(moved_end) {
+    return Span { start, end: moved_end }
+  }
+
+  // The span ran to the end of the old branch, so it runs to the end of the new one.
+  Span { start, end: new_parent.after_branch() }
+}

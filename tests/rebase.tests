@@ -1,5 +1,5 @@
-import outline { OutsideBranch, Position, rebase }
-import ./helpers { at }
+import outline { OutsideBranch, Position, Span, rebase }
+import ./helpers { at, through }
 
 test "references keep their paths below the new parent" {
   references = [at("3.2.4"), at("3.2"), at("3.2.1.1"), at("3.2.4")]
@@ -22,4 +22,17 @@ test "a reference outside the old parent's branch is refused" {
 test "rebasing back restores the references" (paths: List<Position>, a: Position, b: Position) {
   under_a = rebase(paths, Position.root(), a)
   expect rebase(rebase(under_a, a, b), b, a) == under_a
+}
+
+test "a span is rebased with its branch" {
+  expect through("3.2", "3.4.1").rebased(at("3"), at("7.1")) == through("7.1.2", "7.1.4.1")
+  expect through("3.2", "3").rebased(at("3"), at("7.1")) == through("7.1.2", "7.1")
+  expect through("3.2", "3").rebased(at("3"), at(".")) == through("2", ".")
+  expect Span.branch(at(".")).rebased(at("."), at("4")) == Span.branch(at("4"))
+}
+
+test "a span that sticks out of the old parent's branch isn't rebased" {
+  span = each(through("2", "3.1"), through("3.2", "4.1"), through("3", "."))
+  expect not span.is_within(Span.branch(at("3")))
+  expect span.rebased(at("3"), at("7")) is none
 }
