@@ -1,0 +1,103 @@
+// Rewriting a span as runs of siblings.
+
+part of outline
+
+// How far a run goes from its first item.
+pub type Reach =
+  // The siblings up to the one with this number, each with its whole branch.
+  | through(Number)
+  // All of the later siblings, however many the outline has, each with its whole branch.
+  | open_ended
+  // The item without its children. A span needs this when it ends partway through the item's
+  // branch.
+  | heading_only
+
+pub type Run { pub readonly first: Position, pub readonly reach: Reach }
+  // A run never goes backward, and the root has no number to count from.
+  claim if @reach is :through(last) { @first.numbers.last() is some(number) and number <= last }
+
+Run is Equal
+
+pub Run is Shown {
+  fn text(self) -> Text {
+    match @reach {
+      :heading_only => "{@first} (heading)"
+      :open_ended if @first == Position.root() => "everything"
+      :open_ended => "{@first}-"
+      :through(last) if @first.numbers.last() == last => "{@first}"
+      :through(last) => "{@first}-{@first.sibling(last)}"
+    }
+  }
+}
+
+pub fn Run.contains(self, position: Position) -> Bool {
+  if @reach is :heading_only { return position == @first }
+  parent = @first.parent() else return true
+  if not position.is_in_branch(parent) or position == parent { return false }
+  number = position.numbers[parent.depth()]
+  number >= @first.numbers[parent.depth()] and (@reach is not :through(last) or number <= last)
+}
+
+// Returns the span that has the same positions.
+pub fn Run.span(self) -> Span {
+  claim result.start == @first
+  claim every position: Position { result.contains(position) == @contains(position) }
+
+  end: Position? = match @reach {
+    :through(last) => @first.sibling(last).after_branch()
+    :open_ended => if @first.parent() is some(parent) { parent.after_branch() } else { none }
+    :heading_only => @first.child(1)
+  }
+
+  Span { start: @first, end }
+}
+
+fn Position.sibling(self, number: Number) -> Position {
+  require @depth() > 0
+
+  Position { numbers: @numbers[..@depth() - 1] + [number] }
+}
+
+// Rewrites the span as the shortest list of runs that has the same positions, in reading order. So
+// 1.2.3 through 4.2 is 1.2.3-, 1.3-, 2-3, the heading of 4, and 4.1-4.2.
+pub fn Span.runs(self) -> List<Run> {
+  claim every position: Position {
+    result.any(run => run.contains(position)) == @contains(position)
+  }
+
+  claim every i in 1..result.size { result[i - 1].span().end == result[i].first }
+
+  var runs = List<Run>(), next: Position? = @start
+  while next is some(first) and is_before_end(first, @end) {
+    invariant if next is some(position) { @start <= position }
+    invariant if @end is some(end) { not is_before_end(end, next) }
+    invariant every position: Position {
+      runs.any(run => run.contains(position))
+        == (@start <= position and is_before_end(position, next))
+    }
+
+    invariant every i in 1..runs.size { runs[i - 1].span().end == runs[i].first }
+    invariant if runs.last() is some(last) { last.span().end == next }
+
+    run = longest_run(first, @end)
+    next = run.span().end
+    runs.push(run)
+  }
+
+  runs
+}
+
+// Returns the run that starts at `first` and gets closest to `end` without passing it.
+fn longest_run(first: Position, end: Position?) -> Run {
+  proved require is_before_end(first, end)
+  claim result.first == first
+  claim if end is some(limit) { not is_before_end(limit, result.span().end) }
+
+  limit = end else return Run { first, reach: :open_ended }
+  if limit.is_in_branch(first) { return Run { first, reach: :heading_only } }
+  if first.parent() is some(parent) and limit.is_in_branch(parent) {
+    return Run { first, reach: :through(limit.numbers[parent.depth()] - 1) }
+  }
+
+  Run { first, reach: :open_ended }
+}
