@@ -5,4 +5,4 @@ pub module
 
 must only panic explicitly
 
-part position, offset, rebase, span, combine, runs
+part position, offset, rebase, span, combine, runs, proofs/runs

@@ -1,6 +1,6 @@
 // The laws that relate several calls. This file is only here for its proofs, and has no
 // "pub module" line, so the package's users can't import it.
-import ./outline { Offset, Position, Span }
+import ./outline { Offset, Position, Run, Span }
 
 pub proof fn a_parent_sorts_ahead_of_its_descendants(parent: Position, descendant: Position) {
   require descendant.is_in_branch(parent), descendant != parent
@@ -61,4 +61,26 @@ pub proof fn a_gap_has_a_position_in_it(earlier: Span, later: Span) {
       and not earlier.contains(gap)
       and not later.contains(gap)
   }
+}
+
+pub proof fn no_list_of_runs_is_shorter(span: Span, others: [Run]) {
+  require every position: Position {
+    others.any(run => run.contains(position)) == span.contains(position)
+  }
+
+  claim span.runs().size <= others.size
+
+  // Each of the span's runs starts in a different one of the others.
+  spec runs = span.runs()
+  prove every other in others { other.fits_in(span) }
+  prove every run in runs { others.any(other => other.contains(run.first)) } by {
+    prove run.contains(run.first)
+  }
+
+  pigeonhole_in_range(
+    runs,
+    run => others.find_where(other => other.contains(run.first)) else 0,
+    0,
+    others.size,
+  )
 }

@@ -67,6 +67,13 @@ pub fn Span.runs(self) -> List<Run> {
 
   claim every i in 1..result.size { result[i - 1].span().end == result[i].first }
 
+  // No run that fits in the span has the first items of two of these, so it takes this many.
+  claim every j in 0..result.size {
+    every i in 0..j { @keeps_apart(result[i].first, result[j].first) }
+  }
+
+  claim terminates
+
   var runs = List<Run>(), next: Position? = @start
   while next is some(first) and is_before_end(first, @end) {
     invariant if next is some(position) { @start <= position }
@@ -78,7 +85,20 @@ pub fn Span.runs(self) -> List<Run> {
 
     invariant every i in 1..runs.size { runs[i - 1].span().end == runs[i].first }
     invariant if runs.last() is some(last) { last.span().end == next }
+    invariant if next is some(position) { @cuts_parent_of(position) or not @contains(position) }
+    invariant every run in runs {
+      every position: Position {
+        is_before_end(position, next) or @keeps_apart(run.first, position)
+      }
+    }
 
+    invariant every j in 0..runs.size {
+      every i in 0..j { @keeps_apart(runs[i].first, runs[j].first) }
+    }
+
+    decreases runs_left(next, @end)
+
+    proof no_run_goes_further(self, first)
     run = longest_run(first, @end)
     next = run.span().end
     runs.push(run)
@@ -100,4 +120,17 @@ fn longest_run(first: Position, end: Position?) -> Run {
   }
 
   Run { first, reach: :open_ended }
+}
+
+// Whether a run that stays inside this span can have at most one of the two positions.
+pub spec fn Span.keeps_apart(self, a: Position, b: Position) -> Bool {
+  every run: Run {
+    not (run.fits_in(self) and run.contains(a) and run.contains(b))
+  }
+}
+
+pub spec fn Run.fits_in(self, span: Span) -> Bool {
+  every position: Position {
+    if @contains(position) { span.contains(position) }
+  }
 }

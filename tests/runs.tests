@@ -54,3 +54,36 @@ test "joining a span's runs gives the span back" (a: Position, b: Position) {
   span = Span.through(min(a, b), max(a, b))
   expect join_all(span.runs().map(run => run.span())) == [span]
 }
+
+// The rest of this file finds the shortest list by search, in an outline that's written out in
+// full. It's wider and deeper than the spans' ends, so that no run can end early by luck.
+const reading_order = full_outline(4, 4)
+
+// Returns each index at which a run that starts at this one could end.
+fn run_ends(start: Int) -> List<Int> {
+  depth = reading_order[start].depth()
+  var ends: List<Int> = [start + 1]
+  for i in start + 1..reading_order.size {
+    if reading_order[i].depth() <= depth { ends.push(i) }
+    if reading_order[i].depth() < depth { return ends }
+  }
+
+  ends + [reading_order.size]
+}
+
+test "a search finds no shorter list for any small span" {
+  ends = List.filled_by(reading_order.size, start => run_ends(start))
+  for span in small_spans(3, 3) {
+    start = reading_order.find(span.start) else panic("the start isn't in the outline")
+    end = reading_order.find_where(position => span.end == position) else reading_order.size
+
+    // fewest[i] is the fewest runs that cover the items from i to the span's end.
+    var fewest = List.filled(end + 1, 0)
+    for i in reverse start..end {
+      best = ends[i].filter(next => next <= end).map(next => fewest[next]).min()
+      fewest[i] = 1 + (best else panic("a heading always fits"))
+    }
+
+    expect span.runs().size == fewest[start]
+  }
+}
