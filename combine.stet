@@ -68,8 +68,6 @@ pub fn Span.is_within(self, outer: Span) -> Bool {
     if @contains(position) { outer.contains(position) }
   }
 
-  prove @contains(@start)
-  prove if outer.end is some(end) { not outer.contains(end) }
   outer.start <= @start and not @ends_after(outer)
 }
 

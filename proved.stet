@@ -73,9 +73,7 @@ pub proof fn no_list_of_runs_is_shorter(span: Span, others: [Run]) {
   // Each of the span's runs starts in a different one of the others.
   spec runs = span.runs()
   prove every other in others { other.fits_in(span) }
-  prove every run in runs { others.any(other => other.contains(run.first)) } by {
-    prove run.contains(run.first)
-  }
+  prove every run in runs { others.any(other => other.contains(run.first)) }
 
   pigeonhole_in_range(
     runs,

@@ -76,6 +76,7 @@ pub fn Span.runs(self) -> List<Run> {
 
   var runs = List<Run>(), next: Position? = @start
   while next is some(first) and is_before_end(first, @end) {
+    // The runs so far cover the span up to `next`, and each starts where the one before it ends.
     invariant if next is some(position) { @start <= position }
     invariant if @end is some(end) { not is_before_end(end, next) }
     invariant every position: Position {
@@ -85,6 +86,8 @@ pub fn Span.runs(self) -> List<Run> {
 
     invariant every i in 1..runs.size { runs[i - 1].span().end == runs[i].first }
     invariant if runs.last() is some(last) { last.span().end == next }
+
+    // None of them could have been longer.
     invariant if next is some(position) { @cuts_parent_of(position) or not @contains(position) }
     invariant every run in runs {
       every position: Position {

@@ -27,9 +27,9 @@ proof fn no_run_goes_further(span: Span, first: Position) {
       }
     }
   } by {
+    // A longer run would have to take in the span's end or the parent, and so wouldn't fit.
     prove if span.end is some(end) { not run.contains(end) }
     prove if first.parent() is some(parent) { not run.contains(parent) }
-    prove run.first.depth() == first.depth()
   }
 }
 
