@@ -6,6 +6,8 @@
   say that, so the rewritten list has a heading-only entry for it, and nothing is lost.
 - **What can be subtracted?** A position from a position, and an offset from an offset. An offset
   can't be subtracted from a position, since going up forgets where it started.
+- **Does a chain remember its detours?** I took it to be the net move. So going back 5 and then on 5
+  is allowed at the first sibling, though its first step alone would be refused.
 - **What happens to a reference outside the branch that's rebased?** I refuse the whole set, because
   a reference that stayed behind could collide with one that moved.
 
@@ -18,3 +20,12 @@
 5. Rebasing loses no reference, and keeps the references in order and the same distance apart.
 6. Joining, intersecting or rewriting spans never adds or loses a position.
 7. No shorter list of runs covers the same span.
+
+## Other rules
+- Parsing accepts a trailing dot and leading zeros, so "3.2." and "3.02" are both 3.2.
+- Parsing refuses a 0, a sign, whitespace and an empty text.
+- The difference of two positions climbs no higher than it has to, so 3.4 minus 3.1 is "along 3".
+- Rebasing keeps the references in the order that they were given, including repeats.
+- A span prints with the first position that it leaves out, so 1.2 through 3 is "1.2 until 4".
+- The whole outline is one open-ended run from the root, which prints as "everything".
+- No sibling comes after the largest Int, so a run that reaches it is open-ended.

@@ -1,2 +1,103 @@
 # outline
-A Stet package for arithmetic on the dotted numbers of an outline, such as 3.2.1.
+A Stet package for arithmetic on the dotted numbers of clauses, headings and nested tasks, such as
+3.2.1. It never needs the outline itself.
+
+Add it to a program with `stet add PATH/TO/THIS/FOLDER docs/outline`.
+
+```stet
+import docs/outline { Offset, Position, Span }
+
+fn main() {
+  clause = Position.parse("3.2.1")
+  offset = Position.parse("3.4.2").minus(clause)
+  Console.print("{offset}")  // up 1, along 2, down 2
+  Console.print("{Position.parse("7.1.5").plus(offset)}")  // 7.3.2
+  Console.print("{clause.plus(offset.then(Offset { along: 1 }))}")  // 3.4.3
+
+  moved = outline.rebase([clause], Position.parse("3.2"), Position.parse("5"))
+  Console.print("{moved}")  // [5.1]
+
+  span = Span.through(Position.parse("1.2.3"), Position.parse("4.2"))
+  Console.print("{span.runs()}")  // [1.2.3-, 1.3-, 2-3, 4 (heading), 4.1-4.2]
+}
+```
+
+demo/main.stet is a longer program that uses the package.
+
+## Positions
+A `Position` has one number for each level, from 1 up to the largest Int. The root has none, and is
+written `.`. Positions compare and sort in reading order, so 1.9 < 1.9.1 < 1.10 < 2. They can be the
+keys of a Map, and are strings in JSON.
+
+| Call | What it does |
+|-|-|
+| `Position.parse(text)` | Reads a position, or fails with a `ParseError` that names the bad level. |
+| `Position { numbers: [3, 2] }`, `Position.root()` | Makes one without text. |
+| `depth()`, `parent()`, `child(number)` | Gives its level, or the position above or below it. |
+| `is_in_branch(top)` | Says whether it's `top` or a descendant of `top`. |
+
+## Offsets
+An `Offset { up, along, down }` goes up some levels, along some siblings (back, if that's negative)
+and down a path. Any of the three can be left out.
+
+| Call | What it does |
+|-|-|
+| `position.plus(offset)` | Follows the offset. It fails with `:above_root`, `:beside_root`, `:before_first_sibling` or `:too_large`. |
+| `end.minus(start)` | Returns the offset that leads from one position to another. |
+| `first.then(second)` | Chains two offsets into their net move. |
+| `whole.minus(first)` | Returns the offset that has to follow `first` to make `whole`, or none. |
+| `rebase(references, old_parent, new_parent)` | Moves positions to a new parent. It fails with `OutsideBranch` if one isn't in the old parent's branch. |
+| `rebased(old_parent, new_parent)` | Moves one position or span, or returns none if it isn't in that branch. |
+
+To move a branch and leave the other references where they are, write
+`references.map(reference => reference.rebased(old_parent, new_parent) else reference)`.
+
+## Spans
+A `Span` is an unbroken stretch of reading order. It's never empty, so making one that ends too early
+fails with `EmptySpan`.
+
+| Call | What it does |
+|-|-|
+| `Span.through(first, last)` | Goes from `first` to the end of `last`'s branch. If `last` is the root, it has no end. |
+| `Span.until(start, end)` | Stops just short of `end`. |
+| `Span.branch(top)` | Has `top` and all of its descendants. |
+| `contains(position)`, `is_within(outer)` | Says what's inside what. |
+| `intersect(other)` | Returns what both have, or none. |
+| `join(other)` | Returns what either has, or none if there's a gap between them. |
+| `join_all(spans)` | Joins any number of spans, and returns the separate stretches in reading order. |
+| `runs()` | Rewrites it as the shortest list of sibling runs. |
+
+Any position may exist, so there's a gap between 1.9 and 2, where a 1.10 could be.
+
+A `Run` has `contains(position)`, `span()`, a `first` position, and one of these as its `reach`:
+
+| Reach | Prints as | What it covers |
+|-|-|-|
+| `:through(5)` | `3.2-3.5`, or `3.5` for one sibling | Those siblings, with their whole branches. |
+| `:open_ended` | `3.2-` | 3.2 and all of its later siblings, with their whole branches. |
+| `:heading_only` | `3 (heading)` | Item 3 without its children. It only appears when the span ends inside 3's branch. |
+
+A span may need three runs for each level, and each run holds a full position, so the time and memory
+of `runs()` grow with the square of the depth. At 10,000 levels, that's about a second and a gigabyte.
+
+## What's proved
+These hold for all inputs. The laws that relate several calls are in proved.stet.
+
+- Adding the difference of two positions to the first gives exactly the second.
+- Positions sort in reading order, with a parent ahead of its descendants.
+- An offset is refused exactly when it would climb above the root, move along from the root, go
+  before the first sibling or pass the largest Int.
+- If two offsets can be taken in turn, their chain ends at the same position. If the first can be
+  taken and the second can't, the chain is refused.
+- Subtracting an offset finds one that completes the chain, whenever there is one.
+- Rebasing keeps every reference and its path below the parent, and so keeps their order and the
+  offsets between them. A rebased span has exactly the rebased positions.
+- An intersection has exactly the positions of both spans, and a join those of either. Spans are only
+  left unjoined if some position lies between them.
+- A span's runs have exactly its positions, in order and with no overlap, and no list of runs with
+  those positions is shorter.
+- No call panics, short of running out of memory.
+
+Parsing, printing and JSON are only tested, apart from that last line. The tests also compare spans
+and runs with a small outline that's written out in full, and try a depth of 100,000 for offsets and
+1,000 for runs.

@@ -3,6 +3,6 @@
 
 pub module
 
-must only panic explicitly
+must not panic
 
 part position, offset, rebase, span, combine, runs, proofs/runs

@@ -1,0 +1,24 @@
+import outline { Position, Span, join_all, rebase }
+import ./helpers { at }
+
+fn deep(depth: Size, number: outline.Number) -> Position {
+  Position { numbers: List.filled(depth, number) }
+}
+
+test "arithmetic and text work at a depth of 100,000" {
+  (a, b) = (deep(100_000, 2), deep(100_000, 3))
+  expect a.plus(b.minus(a)) == b
+  expect b.minus(a).then(a.minus(b)).up == 99_999
+  expect Position.parse("{a}") == a
+}
+
+test "a span of 1,000 levels takes one run for each level up, and two for each level down" {
+  span = Span.through(deep(1_000, 2), deep(1_000, 3))
+  expect span.runs().size == 999 + 2 * 999
+}
+
+test "50,000 references are rebased, and their branches join into one span" {
+  references = List.filled_by(50_000, i => Position { numbers: [3, 50_000 - i] })
+  moved = rebase(references, at("3"), at("7.1"))
+  expect join_all(moved.map(top => Span.branch(top))) == [Span.until(at("7.1.1"), at("7.1.50001"))]
+}
