@@ -26,6 +26,10 @@ pub OutsideBranch is Shown {
 pub fn rebase(references: [Position], old_parent: Position, new_parent: Position) -> List<Position>
     fails OutsideBranch {
   claim fails == references.any(reference => not reference.is_in_branch(old_parent))
+  claim if fails refusal {
+    references.first_where(reference => not reference.is_in_branch(old_parent)) == refusal.reference
+  }
+
   claim if succeeds {
     result.size == references.size and every i, reference in references {
       result[i].numbers == new_parent.numbers + reference.numbers[old_parent.depth()..]

@@ -26,6 +26,7 @@ pub EmptySpan is Shown {
 // 3 is the rest of 3.
 pub fn Span.through(first: Position, last: Position) -> Span fails EmptySpan {
   claim succeeds == (first <= last or first.is_in_branch(last))
+  claim if fails refusal { refusal.start == first }
   claim if succeeds {
     every position: Position {
       result.contains(position)
@@ -39,6 +40,7 @@ pub fn Span.through(first: Position, last: Position) -> Span fails EmptySpan {
 // The span from `start` that stops just short of `end`.
 pub fn Span.until(start: Position, end: Position) -> Span fails EmptySpan {
   claim succeeds == (start < end)
+  claim if fails refusal { refusal.start == start }
   claim if succeeds {
     every position: Position { result.contains(position) == (start <= position < end) }
   }
