@@ -53,6 +53,10 @@ pub proof fn rebasing_keeps_order_and_distance(
   }
 }
 
+pub proof fn spans_are_equal_exactly_when_their_positions_are(a: Span, b: Span) {
+  claim (a == b) == every position: Position { a.contains(position) == b.contains(position) }
+}
+
 // So two spans are only left unjoined if joining them would add a position.
 pub proof fn a_gap_has_a_position_in_it(earlier: Span, later: Span) {
   claim if earlier.has_gap_before(later) {

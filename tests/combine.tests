@@ -61,6 +61,15 @@ test "every pair of small spans combines as their lists of items do" {
   }
 }
 
+test "two small spans are equal exactly when they have the same items" {
+  spans = small_spans(2, 2)
+  for a in spans {
+    for b in spans {
+      expect (a == b) == reading_order.all(position => a.contains(position) == b.contains(position))
+    }
+  }
+}
+
 test "joining many spans gives one for each unbroken stretch" (picks: List<u8>) {
   choices = small_spans(2, 2)
   spans = picks.map(pick => choices[Int(pick) % choices.size])

@@ -33,6 +33,12 @@ test "the branch of the largest number ends with its parent's" {
   expect Span.branch(at("{max_number}")).end is none
 }
 
+test "spans with the same positions are equal, even if one ends at the largest number" {
+  expect through("1.5", "1.{max_number}") == through("1.5", "1")
+  expect through("2", "{max_number}.{max_number}") == through("2", ".")
+  expect through("1.5", "1.{max_number - 1}") != through("1.5", "1")
+}
+
 test "a span prints its start and the first position that it leaves out" {
   expect "{through("1.2", "3")}" == "1.2 until 4"
   expect "{through("1.2", ".")}" == "1.2 until the end"
