@@ -51,10 +51,27 @@ pub ParseError is Shown {
 // Reads a position such as "3.2.1". Documents also write "3.2." and "3.02", which both mean 3.2.
 // The root is ".". An empty text is refused, so that a blank field can't mean the whole outline.
 pub fn Position.parse(text: Str) -> Position fails ParseError {
+  spec levels = levels_of(text)
+
+  claim succeeds == every digits in levels { spells_number(digits) }
+  claim if succeeds {
+    result.numbers == levels.map(digits => value_of_digits(digits, 10))
+  }
+
+  claim if fails refusal {
+    levels.find_where(digits => not spells_number(digits)) is some(bad)
+      and refusal.explains(levels[bad], bad + 1)
+  }
+
   if text == "." { return Position.root() }
 
   var numbers = List<Number>()
   for digits in text.trim_suffix(".").split('.') {
+    invariant numbers.size <= levels.size and _rest.remaining() == levels[numbers.size..]
+    invariant every i, number in numbers {
+      spells_number(levels[i]) and number == value_of_digits(levels[i], 10)
+    }
+
     numbers.push(parse_number(digits, numbers.size + 1))
   }
 
@@ -62,12 +79,40 @@ pub fn Position.parse(text: Str) -> Position fails ParseError {
 }
 
 fn parse_number(digits: Str, level: Int) -> Number fails ParseError {
+  claim succeeds == spells_number(digits)
+  claim if succeeds { result == value_of_digits(digits, 10) }
+  claim if fails refusal { refusal.explains(digits, level) }
+
   if digits.is_empty() or not digits.bytes.all(byte => byte.is_digit()) {
     fail :not_a_number(level)
   }
 
   value = digits.to_int() else fail :too_large(level)
   Number.of(value) else fail :zero(level)
+}
+
+// The text of each level. One trailing dot is ignored, and the root has no levels.
+pub spec fn levels_of(text: [u8]) -> [[u8]] {
+  if text == "." { return [] }
+  if text.ends_with(".") { text[..text.size - 1].parts('.') } else { text.parts('.') }
+}
+
+pub spec fn is_digits(text: [u8]) -> Bool {
+  text.size > 0 and every byte in text { '0' <= byte <= '9' }
+}
+
+pub spec fn spells_number(text: [u8]) -> Bool {
+  is_digits(text) and 1 <= value_of_digits(text, 10) <= Int.max_value()
+}
+
+// Whether this is the right refusal for a level that has this text.
+pub spec fn ParseError.explains(self, text: [u8], level: Int) -> Bool {
+  match self {
+    :not_a_number(named) => named == level and not is_digits(text)
+    :zero(named) => named == level and is_digits(text) and value_of_digits(text, 10) == 0
+    :too_large(named) =>
+      named == level and is_digits(text) and value_of_digits(text, 10) > Int.max_value()
+  }
 }
 
 pub Position is Shown {
