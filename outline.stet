@@ -5,4 +5,4 @@ pub module
 
 must not panic
 
-part position, offset, rebase, span, combine, runs, proofs/runs
+part position, offset, rebase, span, combine, runs, proofs/position, proofs/runs

@@ -117,15 +117,38 @@ pub spec fn ParseError.explains(self, text: [u8], level: Int) -> Bool {
 
 pub Position is Shown {
   fn text(self) -> Text {
+    claim result == dotted(@numbers)
+    claim Position.parse(result) == self by { dotted_reads_back(@numbers) }
+
     if @numbers.is_empty() { "." } else { @numbers.map(number => "{number}").join(".") }
   }
+}
+
+// The text that a position prints as. It has no leading zeros and no trailing dot.
+pub spec fn dotted(numbers: [Number]) -> [u8] {
+  if numbers.is_empty() { "." } else { numbers.map(number => decimal(number)).join(".") }
 }
 
 // This lets JSON and other formats hold a position as its dotted text.
 pub Position is FromText {
   misfit = "must be a position such as 3.2.1"
 
+  spec fn printed(self) -> List<u8> {
+    claim is_utf8(result) by { dotted_reads_back(@numbers) }
+
+    dotted(@numbers)
+  }
+
   fn read(text: Str) -> Position? {
+    claim if Position.parse(text) returns position { result == position } else { result is none }
+
+    // The proof that JSON reads back needs this claim and `printed`.
+    claim every position: Position {
+      if text == dotted(position.numbers) { result == position }
+    } by {
+      dotted_reads_back(position.numbers)
+    }
+
     Position.parse(text) catch _ { none }
   }
 }

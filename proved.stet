@@ -1,5 +1,6 @@
 // The laws that relate several calls. This file is only here for its proofs, and has no
 // "pub module" line, so the package's users can't import it.
+import json
 import ./outline { Offset, Position, Run, Span }
 
 pub proof fn a_parent_sorts_ahead_of_its_descendants(parent: Position, descendant: Position) {
@@ -14,6 +15,14 @@ pub proof fn branches_sort_by_their_numbers(a: Position, b: Position, level: Siz
   require a.numbers[..level] == b.numbers[..level], a.numbers[level] < b.numbers[level]
 
   claim a < b
+}
+
+pub proof fn a_position_reads_back_from_its_text(position: Position) {
+  claim Position.parse("{position}") == position
+}
+
+pub proof fn a_position_reads_back_from_json(position: Position) {
+  claim json.try_decode<Position>(json.encode(position)) == position
 }
 
 pub proof fn adding_the_difference_gives_the_second(first: Position, second: Position) {

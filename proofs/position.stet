@@ -1,0 +1,44 @@
+// Why a position's text reads back.
+
+part of outline
+
+proof fn number_is_spelled_back(number: Number) {
+  claim spells_number(decimal(number)) and value_of_digits(decimal(number), 10) == number
+
+  decimal_back(number)
+}
+
+proof fn joined_levels_split_back(levels: [[u8]]) {
+  require levels.size > 0, every digits in levels { is_digits(digits) }
+
+  spec text = levels.join(".")
+
+  claim text.parts('.') == levels
+  claim text.size > 0 and text[text.size - 1] != '.'
+  claim every byte in text { byte == '.' or '0' <= byte <= '9' }
+
+  last = levels.size - 1
+  parts_one(levels[last], '.')
+  if last > 0 {
+    joined_levels_split_back(levels[..last])
+    parts_join(levels[..last].join("."), '.', levels[last])
+  }
+}
+
+proof fn dotted_reads_back(numbers: [Number]) {
+  claim is_utf8(dotted(numbers))
+  claim levels_of(dotted(numbers)) == numbers.map(number => decimal(number))
+  claim every number in numbers {
+    spells_number(decimal(number)) and value_of_digits(decimal(number), 10) == number
+  }
+
+  prove every number in numbers {
+    spells_number(decimal(number)) and value_of_digits(decimal(number), 10) == number
+  } by {
+    number_is_spelled_back(number)
+  }
+
+  if numbers.size > 0 {
+    joined_levels_split_back(numbers.map(number => decimal(number)))
+  }
+}
