@@ -54,10 +54,7 @@ pub fn Position.parse(text: Str) -> Position fails ParseError {
   spec levels = levels_of(text)
 
   claim succeeds == every digits in levels { spells_number(digits) }
-  claim if succeeds {
-    result.numbers == levels.map(digits => value_of_digits(digits, 10))
-  }
-
+  claim if succeeds { result.numbers == numbers_in(text) }
   claim if fails refusal {
     levels.find_where(digits => not spells_number(digits)) is some(bad)
       and refusal.explains(levels[bad], bad + 1)
@@ -95,6 +92,10 @@ fn parse_number(digits: Str, level: Int) -> Number fails ParseError {
 pub spec fn levels_of(text: [u8]) -> [[u8]] {
   if text == "." { return [] }
   if text.ends_with(".") { text[..text.size - 1].parts('.') } else { text.parts('.') }
+}
+
+pub spec fn numbers_in(text: [u8]) -> [Int] {
+  levels_of(text).map(digits => value_of_digits(digits, 10))
 }
 
 pub spec fn is_digits(text: [u8]) -> Bool {

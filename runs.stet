@@ -20,6 +20,12 @@ Run is Equal
 
 pub Run is Shown {
   fn text(self) -> Text {
+    claim every position: Position {
+      run_text_names(result, position.numbers) == @contains(position)
+    }
+
+    proof dotted_is_one_word(@first.numbers)
+    proof if @reach is :through(last) { dotted_is_one_word(@first.sibling(last).numbers) }
     match @reach {
       :heading_only => "{@first} (heading)"
       :open_ended if @first == Position.root() => "everything"
@@ -28,6 +34,27 @@ pub Run is Shown {
       :through(last) => "{@first}-{@first.sibling(last)}"
     }
   }
+}
+
+// Whether someone who reads a run's text takes it to include the item with these numbers.
+pub spec fn run_text_names(text: [u8], item: [Number]) -> Bool {
+  if text == "everything" { return true }
+  if text.cut(' ') is (heading, some(note)) {
+    return note == "(heading)" and item == numbers_in(heading)
+  }
+
+  (before_dash, after_dash) = text.cut('-')
+  first = numbers_in(before_dash)
+  last_text = after_dash else return first.is_prefix_of(item)
+  if first.is_empty() { return false }
+
+  level = first.size - 1
+  parent = first[..level]
+  if item.size <= level or item[..level] != parent or item[level] < first[level] { return false }
+  if last_text.is_empty() { return true }
+
+  last = numbers_in(last_text)
+  last.size == first.size and last[..level] == parent and item[level] <= last[level]
 }
 
 pub fn Run.contains(self, position: Position) -> Bool {
