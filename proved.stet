@@ -39,14 +39,18 @@ pub proof fn a_chain_ends_where_its_steps_do(start: Position, first: Offset, sec
   }
 }
 
-// Chaining can hide a first step that would be refused, but never a second one.
+// Chaining can hide a first step that would be refused, but never a second one, or its reason.
 pub proof fn a_chain_is_refused_if_its_second_step_is(
   start: Position,
   first: Offset,
   second: Offset,
 ) {
   claim if start.plus(first) returns middle and first.then(second) returns chain {
-    if middle.plus(second) fails _ { start.plus(chain) fails _ }
+    if middle.plus(second) fails reason { start.plus(chain) fails given and given == reason }
+  }
+
+  claim if start.plus(first) returns middle and first.then(second) fails given {
+    middle.plus(second) fails reason and given == reason
   }
 }
 

@@ -21,6 +21,7 @@ test "chaining joins two offsets at the level where they meet" {
 
 test "a chain that can't be taken from anywhere is refused" {
   expect Offset { down: [2] }.then(Offset { along: -2 }) fails :before_first_sibling
+  expect Offset { down: [2] }.then(Offset { along: max_number }) fails :too_large
   expect Offset { along: max_number }.then(Offset { along: 1 }) fails :too_large
   expect Offset { along: -max_number }.then(Offset { along: -2 }) fails :before_first_sibling
   expect Offset { up: 1 << 56 }.then(Offset { up: 1 }) fails :above_root
