@@ -3,6 +3,12 @@
 import json
 import ./outline { Offset, Position, Run, Span }
 
+// The other claims rely on `is_in_branch`, so this says what a branch is in terms of parents.
+pub proof fn a_branch_is_its_top_and_all_below_it(position: Position, top: Position) {
+  claim position.is_in_branch(top)
+    == (position == top or (position.parent() is some(parent) and parent.is_in_branch(top)))
+}
+
 pub proof fn a_parent_sorts_ahead_of_its_descendants(parent: Position, descendant: Position) {
   require descendant.is_in_branch(parent), descendant != parent
 

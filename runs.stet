@@ -93,6 +93,8 @@ pub fn Span.runs(self) -> List<Run> {
   }
 
   claim every i in 1..result.size { result[i - 1].span().end == result[i].first }
+  claim are_in_order(result)
+  claim every run in result { run.suits_end(@end) }
 
   // No run that fits in the span has the first items of two of these, so it takes this many.
   claim every j in 0..result.size {
@@ -113,6 +115,8 @@ pub fn Span.runs(self) -> List<Run> {
 
     invariant every i in 1..runs.size { runs[i - 1].span().end == runs[i].first }
     invariant if runs.last() is some(last) { last.span().end == next }
+    invariant are_in_order(runs)
+    invariant every run in runs { run.suits_end(@end) }
 
     // None of them could have been longer.
     invariant if next is some(position) { @cuts_parent_of(position) or not @contains(position) }
@@ -141,6 +145,7 @@ pub fn Span.runs(self) -> List<Run> {
 fn longest_run(first: Position, end: Position?) -> Run {
   proved require is_before_end(first, end)
   claim result.first == first
+  claim result.suits_end(end)
   claim if end is some(limit) { not is_before_end(limit, result.span().end) }
 
   limit = end else return Run { first, reach: :open_ended }
@@ -150,6 +155,31 @@ fn longest_run(first: Position, end: Position?) -> Run {
   }
 
   Run { first, reach: :open_ended }
+}
+
+// Whether all of each run comes before all of the later ones, so that none of them overlap.
+pub spec fn are_in_order(runs: [Run]) -> Bool {
+  every j in 0..runs.size {
+    every i in 0..j { runs[i].is_before(runs[j]) }
+  }
+}
+
+pub spec fn Run.is_before(self, later: Run) -> Bool {
+  every a: Position {
+    every b: Position {
+      if @contains(a) and later.contains(b) { a < b }
+    }
+  }
+}
+
+// A heading only stands alone if the span ends inside its branch, and a run that reaches the
+// largest number is left open-ended.
+pub spec fn Run.suits_end(self, end: Position?) -> Bool {
+  match @reach {
+    :heading_only => end is some(limit) and limit.is_in_branch(@first)
+    :through(last) => last < Int.max_value()
+    :open_ended => true
+  }
 }
 
 // Whether a run that stays inside this span can have at most one of the two positions.
