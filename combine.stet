@@ -34,6 +34,7 @@ pub fn join_all(spans: [Span]) -> List<Span> {
   }
 
   claim every i in 1..result.size { result[i - 1].has_gap_before(result[i]) }
+  claim terminates
 
   sorted = spans.sorted_by(span => span.start)
   prove every j in 0..sorted.size {

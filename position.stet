@@ -60,6 +60,8 @@ pub fn Position.parse(text: Str) -> Position fails ParseError {
       and refusal.explains(levels[bad], bad + 1)
   }
 
+  claim terminates
+
   if text == "." { return Position.root() }
 
   var numbers = List<Number>()
