@@ -32,6 +32,12 @@ test "a position is a string in JSON" {
   expect json.try_decode<Position>(`"3.0"`) is none
 }
 
+test "a position is the same key of a Map however it was spelled" {
+  var citations = Map<Position, Int>()
+  for text in ["3.2", "3.20", "3.02.", "32", "."] { citations.increment(at(text)) }
+  expect json.encode(citations) == `{"3.2":2,"3.20":1,"32":1,".":1}`
+}
+
 test "positions sort in reading order" {
   positions = full_outline(11, 3)
   expect positions.reversed().sorted() == positions

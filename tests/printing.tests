@@ -1,6 +1,5 @@
 // Reads what the package prints as a person with the README would, and checks that the text means
-// what the value does. The reader works on plain lists of numbers, and calls nothing in the
-// package.
+// what the value does. The readers call nothing in the package.
 import outline { Number, Offset, Position, Span }
 import ./helpers { full_outline, max_number, small_spans }
 
