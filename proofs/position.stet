@@ -4,25 +4,6 @@ part of outline
 
 proof fn number_is_spelled_back(number: Number) {
   claim spells_number(decimal(number)) and value_of_digits(decimal(number), 10) == number
-
-  decimal_back(number)
-}
-
-proof fn joined_levels_split_back(levels: [[u8]]) {
-  require levels.size > 0, every digits in levels { is_digits(digits) }
-
-  spec text = levels.join(".")
-
-  claim text.parts('.') == levels
-  claim text.size > 0 and text[text.size - 1] != '.'
-  claim every byte in text { byte == '.' or '0' <= byte <= '9' }
-
-  last = levels.size - 1
-  parts_one(levels[last], '.')
-  if last > 0 {
-    joined_levels_split_back(levels[..last])
-    parts_join(levels[..last].join("."), '.', levels[last])
-  }
 }
 
 proof fn dotted_reads_back(numbers: [Number]) {
@@ -37,10 +18,6 @@ proof fn dotted_reads_back(numbers: [Number]) {
     spells_number(decimal(number)) and value_of_digits(decimal(number), 10) == number
   } by {
     number_is_spelled_back(number)
-  }
-
-  if numbers.size > 0 {
-    joined_levels_split_back(numbers.map(number => decimal(number)))
   }
 }
 
