@@ -20,10 +20,15 @@
 5. Rebasing loses no reference, and keeps the references in order and the same distance apart.
 6. Joining, intersecting or rewriting spans never adds or loses a position.
 7. No shorter list of runs covers the same span.
+8. Two spans are equal exactly when they contain the same positions.
+9. A position reads back from its text, and a run's text names exactly the positions in the run.
 
 ## Other rules
 - Parsing accepts a trailing dot and leading zeros, so "3.2." and "3.02" are both 3.2.
-- Parsing refuses a 0, a sign, whitespace and an empty text.
+- Parsing refuses a 0, an empty text or level, and any character but an ASCII digit or a dot, such
+  as a sign or whitespace. If several levels are bad, it names the first.
+- If a chain's second step would be refused, the chain is refused for the same reason.
+- A refused rebase names the first reference that's outside the branch.
 - The difference of two positions climbs no higher than it has to, so 3.4 minus 3.1 is "along 3".
 - Rebasing keeps the references in the order that they were given, including repeats.
 - A span prints with the first position that it leaves out, so 1.2 through 3 is "1.2 until 4".

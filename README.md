@@ -81,23 +81,49 @@ A span may need three runs for each level, and each run holds a full position, s
 of `runs()` grow with the square of the depth. At 10,000 levels, that's about a second and a gigabyte.
 
 ## What's proved
-These hold for all inputs. The laws that relate several calls are in proved.stet.
+These hold for all inputs, short of running out of memory, and rely on the claims of Stet's standard
+library. The laws that relate several calls are in proved.stet.
 
-- Adding the difference of two positions to the first gives exactly the second.
+**Positions**
 - Positions sort in reading order, with a parent ahead of its descendants.
+- Parsing accepts exactly `.` and dotted numbers from 1 to the largest Int, which may have leading
+  zeros and one trailing dot. It returns those numbers. A refusal has the first bad level and what's
+  wrong with it.
+- A position prints as its dotted numbers, and reads back from that text and from its JSON.
+
+**Offsets**
+- Adding the difference of two positions to the first gives exactly the second, and no offset gets
+  there by climbing less.
 - An offset is refused exactly when it would climb above the root, move along from the root, go
-  before the first sibling or pass the largest Int.
+  before the first sibling or pass the largest Int, each with its own `OffsetError`.
 - If two offsets can be taken in turn, their chain ends at the same position. If the first can be
-  taken and the second can't, the chain is refused.
+  taken and the second can't, the chain is refused for the same reason. Nothing is promised if the
+  first can't be taken, since a chain is only the net move.
 - Subtracting an offset finds one that completes the chain, whenever there is one.
 - Rebasing keeps every reference and its path below the parent, and so keeps their order and the
-  offsets between them. A rebased span has exactly the rebased positions.
+  offsets between them. It's refused exactly when a reference is outside the branch, and the refusal
+  holds the first such one. A rebased span has exactly the rebased positions.
+
+**Spans**
+- Two spans are equal exactly when they contain the same positions.
 - An intersection has exactly the positions of both spans, and a join those of either. Spans are only
   left unjoined if some position lies between them.
 - A span's runs have exactly its positions, in order and with no overlap, and no list of runs with
-  those positions is shorter.
-- No call panics, short of running out of memory.
+  those positions is shorter. A heading only stands alone if the span ends inside its branch.
+- A run's printed text names exactly the positions that the run contains. What a text names is
+  defined by `run_text_names` in runs.stet, which follows the table above.
 
-Parsing, printing and JSON are only tested, apart from that last line. The tests also compare spans
-and runs with a small outline that's written out in full, and try a depth of 100,000 for offsets and
-1,000 for runs.
+No call panics, and the loops in `parse`, `join_all` and `runs` always finish. None of these rules
+depends on a check at run time. But if your own code makes a `Number` below 1 or a negative `up`, Stet
+checks that there, and panics.
+
+## What's only tested
+- The words of each refusal, which are compared in full.
+- The printed text of offsets and spans, which is read back for drawn values.
+- That JSON accepts and refuses the same strings as `parse`, and that positions work as a Map's keys.
+- Large inputs: a depth of 100,000 for offsets and text, 1,000 for runs, and 50,000 references.
+  Nothing is proved about time or memory.
+
+In case a claim is itself wrong, the tests also compare parsing with a separate model of its rules,
+read printed runs with a separate reader, and compare spans and runs with a small outline that's
+written out in full.
