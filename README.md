@@ -113,9 +113,9 @@ library. The laws that relate several calls are in proved.stet.
 - A run's printed text names exactly the positions that the run contains. What a text names is
   defined by `run_text_names` in runs.stet, which follows the table above.
 
-No call panics, and the loops in `parse`, `join_all` and `runs` always finish. None of these rules
-depends on a check at run time. But if your own code makes a `Number` below 1 or a negative `up`, Stet
-checks that there, and panics.
+Every call finishes, and none panics. None of these rules depends on a check at run time. But a
+`Number` or an `up` that your own code works out is checked as it runs, and it panics there if the
+number is below 1 or `up` is negative.
 
 ## What's only tested
 - The words of each refusal, which are compared in full.

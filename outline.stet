@@ -4,5 +4,6 @@
 pub module
 
 must not panic
+must terminate
 
 part position, offset, rebase, span, combine, runs, proofs/position, proofs/runs
