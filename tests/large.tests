@@ -23,11 +23,18 @@ test "50,000 references are rebased, and their branches join into one span" {
   expect join_all(moved.map(top => Span.branch(top))) == [Span.until(at("7.1.1"), at("7.1.50001"))]
 }
 
-// These two run out of steps if the deep position is copied for each of the short ones.
+// These three run out of steps if the deep position is copied for each of the short ones.
 test "one deep span doesn't slow the joining of 100,000 short ones" {
   start = deep(1_000_000, 2)
   short = List.filled_by(100_000, i => Span.branch(Position { numbers: [3 + i] }))
   expect join_all(short + [Span.through(start, at("2"))]) == [Span.until(start, at("100003"))]
+}
+
+test "a deep span is quick to say that it misses 100,000 short ones" {
+  span = Span.branch(deep(1_000_000, 100_001))
+  for number in 1..=100_000 {
+    expect span.intersect(Span.branch(Position { numbers: [number] })) is none
+  }
 }
 
 test "a deep run is quick to say that it has none of 100,000 short positions" {
