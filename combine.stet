@@ -9,7 +9,8 @@ pub fn Span.intersect(self, other: Span) -> Span? {
       == (@contains(position) and other.contains(position))
   }
 
-  Span.of(max(@start, other.start), if @ends_after(other) { other.end } else { @end })
+  if not is_before_end(@start, other.end) or not is_before_end(other.start, @end) { return none }
+  Span { start: max(@start, other.start), end: if @ends_after(other) { other.end } else { @end } }
 }
 
 // Returns the positions that are in either span, or none if there's a gap between the two. There's
@@ -53,14 +54,25 @@ pub fn join_all(spans: [Span]) -> List<Span> {
         == sorted[..done].any(each => each.contains(position))
     }
 
-    if edit joined.last() is some(last) and last.join(span) is some(longer) {
-      last = longer
+    if edit joined.last() is some(last) and not last.has_gap_before(span) {
+      last.absorb(span)
     } else {
       joined.push(span)
     }
   }
 
   joined
+}
+
+// Joins a later span to this one in place. Unlike `join`, it doesn't copy this one's ends, which
+// may be far deeper than the later one's.
+fn Span.absorb(edit self, later: Span) {
+  proved require @start <= later.start and not @has_gap_before(later)
+  claim every position: Position {
+    @contains(position) == ((old self).contains(position) or later.contains(position))
+  }
+
+  if later.ends_after(self) { @end = later.end }
 }
 
 // Whether every position of this span is in `outer` too.

@@ -59,10 +59,11 @@ pub spec fn run_text_names(text: [u8], item: [Number]) -> Bool {
 
 pub fn Run.contains(self, position: Position) -> Bool {
   if @reach is :heading_only { return position == @first }
-  parent = @first.parent() else return true
-  if not position.is_in_branch(parent) or position == parent { return false }
-  number = position.numbers[parent.depth()]
-  number >= @first.numbers[parent.depth()] and (@reach is not :through(last) or number <= last)
+  if @first.depth() == 0 { return true }
+  level = @first.depth() - 1
+  number = position.numbers.get(level) else return false
+  if position.numbers[..level] != @first.numbers[..level] { return false }
+  number >= @first.numbers[level] and (@reach is not :through(last) or number <= last)
 }
 
 // Returns the span that has the same positions.
@@ -134,6 +135,7 @@ pub fn Span.runs(self) -> List<Run> {
 
     proof no_run_goes_further(self, first)
     run = longest_run(first, @end)
+    prove every earlier in runs { earlier.is_before(run) }
     next = run.span().end
     runs.push(run)
   }
