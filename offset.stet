@@ -94,13 +94,15 @@ pub fn Offset.then(self, next: Offset) -> Offset fails OffsetError {
   Offset { ..next, up }
 }
 
-// Undoes a chain, by returning the offset that has to follow `first` to make this one. It's none
-// if there's no such offset, as when `first` climbs higher, and so forgets a number that this
-// keeps.
+// Undoes a chain, by returning the offset that has to follow `first` to make this one. If several
+// would, it's the one that climbs least. It's none if there's no such offset, as when `first`
+// climbs higher, and so forgets a number that this keeps.
 pub fn Offset.minus(self, first: Offset) -> Offset? {
   claim if result is some(rest) { first.then(rest) == self }
   claim every rest: Offset {
-    if first.then(rest) returns whole and whole == self { result is not none }
+    if first.then(rest) returns whole and whole == self {
+      result is some(found) and found.up <= rest.up
+    }
   }
 
   if @up < first.up { return none }

@@ -57,7 +57,13 @@ test "subtracting an offset leaves the rest of the way" {
   expect Offset { along: max_number }.minus(Offset { along: -1 }) is none
 }
 
+test "subtracting an offset doesn't climb a path only to come down it again" {
+  first = Offset { up: 1, along: 2, down: [3, 4, 5] }
+  expect first.minus(first) == Offset {}
+  expect Offset { ..first, down: [3, 4, 7] }.minus(first) == Offset { along: 2 }
+}
+
 test "subtracting undoes chaining" (first: Offset, second: Offset) {
   whole = first.then(second) catch _ { return }
-  expect whole.minus(first) is some(rest) and first.then(rest) == whole
+  expect whole.minus(first) is some(rest) and first.then(rest) == whole and rest.up <= second.up
 }
