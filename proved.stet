@@ -60,6 +60,22 @@ pub proof fn a_chain_is_refused_if_its_second_step_is(
   }
 }
 
+// The only first step that a chain can hide is a move along, at a level that the second comes back
+// to.
+pub proof fn a_chain_only_hides_a_move_along(start: Position, first: Offset, second: Offset) {
+  claim if start.plus(first) fails reason and first.then(second) returns chain {
+    if reason is :above_root or second.up < first.down.size {
+      start.plus(chain) fails given and given == reason
+    }
+  }
+}
+
+pub proof fn grouping_keeps_the_net_move(a: Offset, b: Offset, c: Offset) {
+  claim if a.then(b) returns ab and b.then(c) returns bc {
+    if ab.then(c) returns left and a.then(bc) returns right { left == right }
+  }
+}
+
 pub proof fn rebasing_keeps_order_and_distance(
   a: Position,
   b: Position,

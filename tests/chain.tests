@@ -29,6 +29,18 @@ test "a chain that can't be taken from anywhere is refused" {
 
 test "a chain keeps only the net move" {
   expect at("1").plus(Offset { along: -5 }.then(Offset { along: 5 })) == at("1")
+  expect at("3.1").plus(Offset { along: -5 }.then(Offset { up: 1 })) == at("3")
+  expect at(".").plus(Offset { along: 1 }.then(Offset { along: -1 })) == at(".")
+}
+
+test "a chain that climbs above the root is refused, even if it comes back down" {
+  expect at("3").plus(Offset { up: 2 }.then(Offset { down: [1, 3] })) fails :above_root
+}
+
+test "grouping can decide whether a chain with an impossible step is refused" {
+  (first_child, back, on) = (Offset { down: [1] }, Offset { along: -1 }, Offset { along: 1 })
+  expect first_child.then(back) fails :before_first_sibling
+  expect first_child.then(back.then(on)) == first_child
 }
 
 fn try_plus(start: Position, offset: Offset) -> Position? {

@@ -32,6 +32,15 @@ test "a position is a string in JSON" {
   expect json.try_decode<Position>(`"3.0"`) is none
 }
 
+test "a JSON number is refused, since 3.10 may have become 3.1 on its way" {
+  expect json.try_decode<Position>(each("3", "3.1", "3.10")) is none
+}
+
+test "two spellings of one key in JSON are refused, so that neither's value is lost" {
+  expect json.try_decode<Map<Position, Int>>(`{"3.2":1,"3.20":2}`)?.size == 2
+  expect json.try_decode<Map<Position, Int>>(`{"3.2":1,"3.02":2}`) is none
+}
+
 test "a position is the same key of a Map however it was spelled" {
   var citations = Map<Position, Int>()
   for text in ["3.2", "3.20", "3.02.", "32", "."] { citations.increment(at(text)) }
