@@ -50,7 +50,9 @@ and down a path. Any of the three can be left out.
 | `rebased(old_parent, new_parent)` | Moves one position or span, or returns none if it isn't in that branch. |
 
 To move a branch and leave the other references where they are, write
-`references.map(reference => reference.rebased(old_parent, new_parent) else reference)`.
+`references.map(reference => reference.rebased(old_parent, new_parent) else reference)`. Check first that
+none of the others is in the new parent's branch, since nothing stops them colliding: if 3.2 becomes
+5, then 3.2.1 and an old 5.1 both end up as 5.1.
 
 ## Spans
 A `Span` is an unbroken stretch of reading order. It's never empty, so making one that ends too early
@@ -79,6 +81,7 @@ A `Run` has `contains(position)`, `span()`, a `first` position, and one of these
 
 A span may need three runs for each level, and each run holds a full position, so the time and memory
 of `runs()` grow with the square of the depth. At 10,000 levels, that's about a second and a gigabyte.
+It only takes 40 KB of text to write such a span, so limit the `depth()` of positions from outside.
 
 ## What's proved
 These hold for all inputs, short of running out of memory, and rely on the claims of Stet's standard
@@ -97,9 +100,12 @@ library. The laws that relate several calls are in proved.stet.
 - An offset is refused exactly when it would climb above the root, move along from the root, go
   before the first sibling or pass the largest Int, each with its own `OffsetError`.
 - If two offsets can be taken in turn, their chain ends at the same position. If the first can be
-  taken and the second can't, the chain is refused for the same reason. Nothing is promised if the
-  first can't be taken, since a chain is only the net move.
-- Subtracting an offset finds one that completes the chain, whenever there is one.
+  taken and the second can't, the chain is refused for the same reason.
+- If the first can't be taken, the chain is refused too, with one exception. A chain is only the net
+  move, so it may hide a bad move along if the second offset comes back to that level or above it.
+- Three offsets chain to the same one however they're grouped, unless a grouping is refused.
+- Subtracting an offset finds one that completes the chain, whenever there is one, and no other does
+  so by climbing less.
 - Rebasing keeps every reference and its path below the parent, and so keeps their order and the
   offsets between them. It's refused exactly when a reference is outside the branch, and the refusal
   holds the first such one. A rebased span has exactly the rebased positions.
@@ -120,9 +126,11 @@ number is below 1 or `up` is negative.
 ## What's only tested
 - The words of each refusal, which are compared in full.
 - The printed text of offsets and spans, which is read back for drawn values.
-- That JSON accepts and refuses the same strings as `parse`, and that positions work as a Map's keys.
+- That JSON accepts and refuses the same strings as `parse` and refuses numbers, and that positions
+  work as a Map's keys.
 - Large inputs: a depth of 100,000 for offsets and text, 1,000 for runs, and 50,000 references.
-  Nothing is proved about time or memory.
+- That work grows about in step with the input, even if it mixes deep positions with many short ones.
+  test/growth.sh counts it. `runs()` is the exception, and nothing is proved about time or memory.
 
 In case a claim is itself wrong, the tests also compare parsing with a separate model of its rules,
 read printed runs with a separate reader, and compare spans and runs with a small outline that's
