@@ -44,6 +44,7 @@ pub fn join_all(spans: [Span]) -> List<Span> {
 
   var joined = List<Span>()
   for done, span in sorted {
+    // The spans so far have gaps between them, so only the last one can meet the next.
     invariant every i in 1..joined.size { joined[i - 1].has_gap_before(joined[i]) }
     invariant if joined.last() is some(last) {
       every i in done..sorted.size { last.start <= sorted[i].start }
