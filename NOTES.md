@@ -1,23 +1,7 @@
 # Notes
 
 ## Open questions
-- **Is a parent part of a span that ends inside its branch?** A span from 2 through 3.1 passes the
-  heading of 3, but not 3.2. I took it that the span holds the heading. No run of whole branches can
-  say that, so the rewritten list has a heading-only entry for it, and nothing is lost.
-- **What can be subtracted?** A position from a position, and an offset from an offset. An offset
-  can't be subtracted from a position, since going up forgets where it started.
-- **Does a chain remember its detours?** I took it to be the net move. So going back 5 and then on 5
-  is allowed at the first sibling, though its first step alone would be refused. So is going back 5
-  and then up 1. Grouping matters too: down to child 1, back 1 and on 1 is refused if it's chained
-  from the left, and allowed from the right. To refuse all of these, an offset would have to carry
-  limits for each level as well as its three legs.
-- **What happens to a reference outside the branch that's rebased?** I refuse the whole set, because
-  a reference that stayed behind could collide with one that moved.
-- **Will spans come from people who aren't trusted?** I took it that callers limit their depth.
-  `runs()` needs 5 GB for a span of 20,000 levels, which is 80 KB of text. Runs could share their
-  numbers instead, but `run.first` would become a call, and printing them all would still be slow.
-- **Do offsets and spans have to be saved?** I took it that only positions do. The others have no
-  JSON and no parser, so a caller has to save their fields.
+None.
 
 ## Rules that must always hold
 1. Adding the difference of two positions to the first gives exactly the second.
@@ -30,8 +14,19 @@
 7. No shorter list of runs covers the same span.
 8. Two spans are equal exactly when they contain the same positions.
 9. A position reads back from its text, and a run's text names exactly the positions in the run.
+10. A renumbered reference names the same item as before, or is reported deleted. Different
+    references never collide, and tracing one back gives exactly the original.
+11. A renumbered span has exactly its surviving items and those that landed inside it.
+12. A list of edits gives the same positions and stretches as its edits taken one at a time.
 
 ## Other rules
+- A span holds a heading that it passes, so 2 through 3.1 has item 3 itself, but not 3.2.
+- No offset is subtracted from a position, since going up forgets where it started.
+- A chain is its net move. So going back 5 and then on 5 is allowed at the first sibling, though its
+  first step alone would be refused, and grouping can decide whether such a chain is refused.
+- A rebase refuses the whole set if any reference is outside the branch.
+- The package sets no limit on depth. Callers limit it, for positions that they don't trust.
+- Only positions have to be saved. Offsets, spans and edits have no JSON and no parser.
 - Parsing accepts a trailing dot and leading zeros, so "3.2." and "3.02" are both 3.2.
 - Parsing refuses a 0, an empty text or level, and any character but an ASCII digit or a dot, such
   as a sign or whitespace. If several levels are bad, it names the first.
@@ -43,3 +38,18 @@
 - A span prints with the first position that it leaves out, so 1.2 through 3 is "1.2 until 4".
 - The whole outline is one open-ended run from the root, which prints as "everything".
 - No sibling comes after the largest Int, so a run that reaches it is open-ended.
+
+### Edits
+- An edit inserts, deletes or moves consecutive siblings with their whole branches. Its positions are
+  in the numbering from just before it. A list's edits are applied in turn, and counted from 1.
+- A move in front of its own first item, or of the sibling just after its last, changes nothing.
+- An edit is refused for the first of these that applies: it names the root, its count is below 1, its
+  items would pass the largest Int, or it moves them among themselves or their descendants. A move's
+  items have to fit both where they are and where they land.
+- Renumbering or tracing back is refused if a number would pass the largest Int after any edit, even
+  if a later one would bring it back. The refusal names the first such reference in the order given,
+  as it was given, even if a later reference is too large at an earlier edit.
+- Items land inside a stretch if they go in front of a position that it contains, other than its
+  first. Stretches are joined after each edit, and the next treats each as a span of its own.
+- An open-ended run stays open-ended. Its unnamed siblings cause no refusal and leave no gap.
+- A span is refused if an edit would push the first or last item of a stretch past the largest Int.
