@@ -6,4 +6,4 @@ pub module
 must not panic
 must terminate
 
-part position, offset, rebase, span, combine, runs, proofs/position, proofs/runs
+part position, offset, rebase, span, combine, runs, block, edits, proofs/position, proofs/runs

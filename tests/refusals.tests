@@ -1,7 +1,7 @@
 // What a user is told. Each refusal comes from a real call, so its words are checked together with
 // its cause.
 import json
-import outline { Offset, Position, rebase }
+import outline { Edit, Offset, Position, rebase }
 import ./helpers { at, max_number, through, until }
 
 fn parse_refusal(text: Str) -> Text {
@@ -47,4 +47,16 @@ test "a refused span names its start" {
 test "a bad position in JSON is refused with its place and an example" {
   expect json.decode<List<Position>>(`["3.2","3.0"]`) fails refusal
     and "{refusal}" == `"[1]": must be a position such as 3.2.1`
+}
+
+fn move_refusal(first: Str, before: Str, count: Int) -> Text {
+  _ = Edit.move(at(first), at(before), count) catch e { return "{e}" }
+  "accepted"
+}
+
+test move_refusal {
+  ".", "5", 1            => "the edit names the root, which has no siblings"
+  "3.2", "5", 0          => "the edit's count is below 1"
+  "3.2", "5", max_number => "the edit's own items would go past sibling 9223372036854775807"
+  "3.2", "3.3", 2        => "the edit moves items in among themselves or their descendants"
 }

@@ -1,0 +1,35 @@
+// The siblings that an edit acts on, and how other positions shift around them.
+
+part of outline
+
+// Consecutive children of one parent, with their whole branches.
+type Block { parent: Position, first: Number, count: Number }
+  // Each of them has a number.
+  claim @first + @count - 1 <= Int.max_value()
+
+fn Block.new(first: Position, count: Int) -> Block fails EditError {
+  parent = first.parent() else fail :names_root
+  if count < 1 { fail :count_below_one }
+  number = first.numbers[parent.depth()]
+  if count - 1 > Int.max_value() - number { fail :too_large }
+  Block { parent, first: number, count }
+}
+
+// Says which of the parent's children has the position in its branch, if any does.
+fn Block.sibling_of(self, position: Position) -> Number? {
+  number = try position.numbers.get(@parent.depth())
+  if position.is_in_branch(@parent) { number } else { none }
+}
+
+fn Block.contains(self, position: Position) -> Bool {
+  @sibling_of(position) is some(number) and 0 <= number - @first < @count
+}
+
+// Returns where a position outside the block is once the block has been taken out.
+fn Block.close_up(self, take position: Position) -> Position {
+  if @sibling_of(position) is some(number) and number - @first >= @count {
+    position.numbers[@parent.depth()] = number - @count
+  }
+
+  position
+}
