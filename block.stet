@@ -33,3 +33,23 @@ fn Block.close_up(self, take position: Position) -> Position {
 
   position
 }
+
+// Returns where a position is once the block has been put in, or none if that's past the largest
+// Int.
+fn Block.make_room(self, take position: Position) -> Position? {
+  if @sibling_of(position) is some(number) and number >= @first {
+    position.numbers[@parent.depth()] = try number.checked_add(@count)
+  }
+
+  position
+}
+
+// Returns where one of the block's positions is once the block has become `target`.
+fn Block.carry(self, position: Position, target: Block) -> Position {
+  proved require @contains(position) and @count == target.count
+
+  level = @parent.depth()
+  var moved = target.parent.child(position.numbers[level] - @first + target.first)
+  moved.numbers.extend(position.numbers[level + 1..])
+  moved
+}

@@ -6,4 +6,14 @@ pub module
 must not panic
 must terminate
 
-part position, offset, rebase, span, combine, runs, block, edits, proofs/position, proofs/runs
+part position
+part offset
+part rebase
+part span
+part combine
+part runs
+part block
+part edits
+part renumber
+part proofs/position
+part proofs/runs

@@ -1,4 +1,4 @@
-import outline { Position, Span }
+import outline { Edit, Position, Span }
 
 pub const max_number = Int.max_value()
 
@@ -9,6 +9,14 @@ pub fn at(text: Str) -> Position {
 pub fn through(first: Str, last: Str) -> Span { Span.through(at(first), at(last)) }
 
 pub fn until(start: Str, end: Str) -> Span { Span.until(at(start), at(end)) }
+
+pub fn insert(before: Str, count: Int = 1) -> Edit { Edit.insert(at(before), count) }
+
+pub fn delete(first: Str, count: Int = 1) -> Edit { Edit.delete(at(first), count) }
+
+pub fn move(first: Str, before: Str, count: Int = 1) -> Edit {
+  Edit.move(at(first), at(before), count)
+}
 
 // Lists an outline in which each item has `width` children, as a reader would meet its items.
 pub fn full_outline(width: Int, depth: Int) -> List<Position> {

@@ -1,8 +1,8 @@
 // What a user is told. Each refusal comes from a real call, so its words are checked together with
 // its cause.
 import json
-import outline { Edit, Offset, Position, rebase }
-import ./helpers { at, max_number, through, until }
+import outline { Edit, Offset, Position, rebase, renumber }
+import ./helpers { at, insert, max_number, through, until }
 
 fn parse_refusal(text: Str) -> Text {
   _ = Position.parse(text) catch e { return "{e}" }
@@ -59,4 +59,9 @@ test move_refusal {
   "3.2", "5", 0          => "the edit's count is below 1"
   "3.2", "5", max_number => "the edit's own items would go past sibling 9223372036854775807"
   "3.2", "3.3", 2        => "the edit moves items in among themselves or their descendants"
+}
+
+test "a refused renumbering names the reference and the edit" {
+  expect renumber([at("4"), at("3.9223372036854775807")], [insert("3.1")]) fails refusal
+    and "{refusal}" == "3.9223372036854775807 would go past sibling 9223372036854775807 at edit 1"
 }
