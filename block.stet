@@ -15,6 +15,11 @@ fn Block.new(first: Position, count: Int) -> Block fails EditError {
   Block { parent, first: number, count }
 }
 
+fn Block.start(self) -> Position { @parent.child(@first) }
+
+// Returns the first position after the block, or none if the block ends the outline.
+fn Block.end(self) -> Position? { @parent.child(@first + (@count - 1)).after_branch() }
+
 // Says which of the parent's children has the position in its branch, if any does.
 fn Block.sibling_of(self, position: Position) -> Number? {
   number = try position.numbers.get(@parent.depth())

@@ -6,14 +6,6 @@ pub module
 must not panic
 must terminate
 
-part position
-part offset
-part rebase
-part span
-part combine
-part runs
-part block
-part edits
-part renumber
-part proofs/position
-part proofs/runs
+part position, offset, rebase, span, combine, runs
+part block, edits, renumber, stretches
+part proofs/position, proofs/runs

@@ -65,3 +65,8 @@ test "a refused renumbering names the reference and the edit" {
   expect renumber([at("4"), at("3.9223372036854775807")], [insert("3.1")]) fails refusal
     and "{refusal}" == "3.9223372036854775807 would go past sibling 9223372036854775807 at edit 1"
 }
+
+test "a span that's too large to renumber is named, along with the edit" {
+  expect through("3.2", "4").renumbered([insert("3.1", max_number)]) fails refusal
+    and "{refusal}" == "the span 3.2 until 5 would go past sibling 9223372036854775807 at edit 1"
+}
