@@ -1,7 +1,7 @@
 // Batches of calls on input of about n numbers in all. test/growth.sh counts the work that each
 // does as n grows. They mix deep positions with short ones, in every order, since work that's
 // repeated on a deep one for each short one is what grows fastest.
-import outline { Position, Span, join_all, rebase }
+import outline { Edit, Position, Span, join_all, rebase, renumber, trace_back }
 
 // The top-level items `step`, 2 * `step` and so on, out of order.
 fn short_positions(n: Size, step: Int) -> List<Position> {
@@ -72,4 +72,20 @@ pub fn following_offsets(n: Size) -> Int {
 
 pub fn printing_and_parsing(n: Size) -> Int {
   landmarks(n).sum(position => Position.parse("{position}").depth())
+}
+
+pub fn renumbering_many_references(n: Size) -> Int {
+  references = short_positions(n, 1) + landmarks(n)
+  edits = landmarks(n).flat_map(top => {
+    [Edit.insert(top), Edit.move(top.child(1), top), Edit.delete(top)]
+  })
+
+  renumber(references, edits).size + trace_back(references, edits).size
+}
+
+pub fn renumbering_through_many_edits(n: Size) -> Int {
+  edits = short_positions(n, 1).flat_map(top => [Edit.insert(top), Edit.delete(top)])
+  renumber(landmarks(n), edits).size
+    + trace_back(landmarks(n), edits).size
+    + Span.branch(Position { numbers: [n / 2] }).renumbered(edits).size
 }

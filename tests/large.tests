@@ -1,5 +1,5 @@
-import outline { Position, Span, join_all, rebase }
-import ./helpers { at }
+import outline { Fate, Origin, Position, Span, join_all, rebase, renumber, trace_back }
+import ./helpers { at, move }
 
 fn deep(depth: Size, number: outline.Number) -> Position {
   Position { numbers: List.filled(depth, number) }
@@ -40,4 +40,19 @@ test "a deep span is quick to say that it misses 100,000 short ones" {
 test "a deep run is quick to say that it has none of 100,000 short positions" {
   run = Span.branch(deep(1_000_000, 2)).runs()[0]
   for number in 1..=100_000 { expect not run.contains(Position { numbers: [number] }) }
+}
+
+test "10,000 references go through 1,000 edits, and back" {
+  // Each edit moves the last of 2,000 clauses to the front, and so renumbers every reference.
+  edits = List.filled(1_000, move("3.2000", "3.1"))
+  references = List.filled_by(10_000, i => Position { numbers: [3, 1 + i % 2_000, 1 + i] })
+  moved = List.filled_by(10_000, i => Position { numbers: [3, 1 + (i + 1_000) % 2_000, 1 + i] })
+  expect renumber(references, edits) == moved.map(position => Fate.now_at(position))
+  expect trace_back(moved, edits) == references.map(position => Origin.was_at(position))
+}
+
+test "each of 1,000 edits splits another stretch off a span" {
+  edits = List.filled_by(1_000, i => move("1.1", "{2 + i}.5"))
+  split_off = List.filled_by(1_000, i => Span.branch(at("{2 + i}.5")))
+  expect Span.branch(at("1")).renumbered(edits) == [Span.branch(at("1"))] + split_off
 }
