@@ -58,3 +58,22 @@ fn Block.carry(self, position: Position, target: Block) -> Position {
   moved.numbers.extend(position.numbers[level + 1..])
   moved
 }
+
+// Whether the item is in the branch of the block's first sibling, or of any later one.
+spec fn Block.reaches(self, item: [Int]) -> Bool {
+  level = @parent.depth()
+  item.size > level and item[..level] == @parent.numbers and item[level] >= @first
+}
+
+spec fn Block.has(self, item: [Int]) -> Bool {
+  @reaches(item) and item[@parent.depth()] < @first + @count
+}
+
+spec fn Block.shifted(self, item: [Int], along: Int) -> [Int] {
+  level = @parent.depth()
+  if @reaches(item) { item.with_item_at(level, item[level] + along) } else { item }
+}
+
+spec fn are_same_size(source: Block?, target: Block?) -> Bool {
+  source is not some(removed) or target is not some(added) or removed.count == added.count
+}

@@ -12,7 +12,7 @@ pub type Edit {
   before: Position? = none,
 }
   // A move puts in as many items as it takes out.
-  claim if @source is some(source) and @target is some(target) { source.count == target.count }
+  claim are_same_size(@source, @target)
 
 pub type EditError = names_root | count_below_one | too_large | into_itself
 
@@ -29,21 +29,61 @@ pub EditError is Shown {
 
 // Inserts `count` new items in front of `before`. That item and its later siblings make room.
 pub fn Edit.insert(before: Position, count: Int = 1) -> Edit fails EditError {
+  claim succeeds == (refusal_of(before, count) is none)
+  claim if fails reason { refusal_of(before, count) == reason }
+
   Edit { target: Block.new(before, count), before }
 }
 
 // Deletes `count` siblings from `first` on, with their branches. Their later siblings close up.
 pub fn Edit.delete(first: Position, count: Int = 1) -> Edit fails EditError {
+  claim succeeds == (refusal_of(first, count) is none)
+  claim if fails reason { refusal_of(first, count) == reason }
+
   Edit { source: Block.new(first, count) }
 }
 
 // Moves `count` siblings from `first` on, with their branches, in front of `before`. Both positions
 // are in the numbering from before the move.
 pub fn Edit.move(first: Position, before: Position, count: Int = 1) -> Edit fails EditError {
+  claim succeeds == (refusal_of_move(first, before, count) is none)
+  claim if fails reason { refusal_of_move(first, before, count) == reason }
+
   if before.depth() == 0 { fail :names_root }
   source = Block.new(first, count)
   landing = source.close_up(before)
   if landing == first { return Edit {} }
   if source.contains(before) { fail :into_itself }
   Edit { source, target: Block.new(landing, count), before }
+}
+
+// Whether `item` is in the branch of `first`, or of one of its later siblings.
+pub spec fn is_from(item: Position, first: Position) -> Bool {
+  level = first.depth() - 1
+  0 <= level < item.depth()
+    and item.numbers[..level] == first.numbers[..level]
+    and item.numbers[level] >= first.numbers[level]
+}
+
+// Whether `item` is in the branch of one of the `count` siblings from `first` on.
+pub spec fn is_among(item: Position, first: Position, count: Int) -> Bool {
+  level = first.depth() - 1
+  is_from(item, first) and item.numbers[level] < first.numbers[level] + count
+}
+
+// What's wrong with `count` siblings from `first` on, if anything is.
+pub spec fn refusal_of(first: Position, count: Int) -> EditError? {
+  number = first.numbers.last() else return :names_root
+  if count < 1 { return :count_below_one }
+  if number + count - 1 > Int.max_value() { :too_large } else { none }
+}
+
+pub spec fn refusal_of_move(first: Position, before: Position, count: Int) -> EditError? {
+  number = before.numbers.last() else return :names_root
+  if refusal_of(first, count) is some(reason) { return reason }
+  if before != first and is_among(before, first, count) { return :into_itself }
+
+  // Items that move on among their own siblings only take numbers that were in use.
+  if is_from(before, first) and before.depth() == first.depth() { return none }
+  if number + count - 1 > Int.max_value() { :too_large } else { none }
 }
