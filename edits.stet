@@ -13,6 +13,12 @@ pub type Edit {
 }
   // A move puts in as many items as it takes out.
   claim are_same_size(@source, @target)
+  // The target starts where `before` is once the source has closed up, and isn't the source itself.
+  claim if @target is some(target) {
+    @before is some(before)
+      and relocated(before.numbers, @source, none) == target.parent.numbers + [target.first]
+      and @source != target
+  }
 
 pub type EditError = names_root | count_below_one | too_large | into_itself
 

@@ -8,4 +8,4 @@ must terminate
 
 part position, offset, rebase, span, combine, runs
 part block, edits, renumber, stretches
-part proofs/position, proofs/runs, proofs/renumber
+part proofs/position, proofs/runs, proofs/renumber, proofs/stretches

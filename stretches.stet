@@ -14,8 +14,23 @@ pub SpanTooLarge is Shown {
 // Returns the span's separate stretches after the edits, in reading order. They have its surviving
 // items, and those that went in front of one of a stretch's positions, other than its first.
 pub fn Span.renumbered(self, edits: [Edit]) -> List<Span> fails SpanTooLarge {
+  claim if succeeds { stretches_after(self, edits) == result }
+  claim if succeeds {
+    every i in 1..result.size { result[i - 1].has_gap_before(result[i]) }
+  }
+
+  claim if fails refusal {
+    refusal.span == self
+      and 1 <= refusal.edit_number <= edits.size
+      and stretches_after(self, edits[..refusal.edit_number - 1]) is some(earlier)
+      and earlier.any(stretch => edits[refusal.edit_number - 1].may_refuse(stretch))
+  }
+
   var stretches: List<Span> = [self]
   for index, change in edits {
+    invariant stretches_after(self, edits[..index]) == stretches
+    invariant every i in 1..stretches.size { stretches[i - 1].has_gap_before(stretches[i]) }
+
     stretches = change.apply_to(stretches)
       else fail SpanTooLarge { span: self, edit_number: index + 1 }
   }
@@ -25,26 +40,75 @@ pub fn Span.renumbered(self, edits: [Edit]) -> List<Span> fails SpanTooLarge {
 
 // Treats each stretch as a span of its own, and joins what comes of them.
 fn Edit.apply_to(self, stretches: [Span]) -> List<Span>? {
+  claim if result is none { stretches.any(stretch => @may_refuse(stretch)) }
+  claim if stretches.any(stretch => @must_refuse(stretch)) { result is none }
+  claim if result is some(joined) {
+    every position: Position {
+      joined.any(span => span.contains(position))
+        == stretches.any(stretch => @gives(stretch, position))
+    }
+  }
+
+  claim if result is some(joined) {
+    every i in 1..joined.size { joined[i - 1].has_gap_before(joined[i]) }
+  }
+
   var pieces = List<Span>()
-  for stretch in stretches { pieces.append(try @pieces_of(stretch)) }
+  for done, stretch in stretches {
+    invariant every each in stretches[..done] { not @must_refuse(each) }
+    invariant every position: Position {
+      pieces.any(piece => piece.contains(position))
+        == stretches[..done].any(each => @gives(each, position))
+    }
+
+    pieces.append(try @pieces_of(stretch))
+  }
+
   join_all(pieces)
 }
 
 // Returns the part of the span that stays behind, and its share of the target, where there are any.
 // The two may overlap. It's none if an end of the span would be too large.
 fn Edit.pieces_of(self, span: Span) -> List<Span>? {
+  claim if result is none { @may_refuse(span) }
+  claim if @must_refuse(span) { result is none }
+  claim if result is some(pieces) {
+    every position: Position {
+      pieces.any(piece => piece.contains(position)) == @gives(span, position)
+    }
+  }
+
   var pieces = List<Span>()
-  rest: Span? = if @source is some(source) { source.cut_from(span) } else { span }
-  if take rest is some(kept) {
-    pieces.push(if @target is some(target) { try target.make_room_in(kept) } else { kept })
+  if @rest_of(span) is some(rest) {
+    pieces.push(if @target is some(target) { try target.make_room_in(rest) } else { rest })
+  }
+
+  proof the_rest_is_too_large_if_the_span_is(self, span)
+  prove every position: Position {
+    if @target is some(target) and target.has(position.numbers) {
+      @lands_inside(span) or not pieces.any(piece => piece.contains(position))
+    } else {
+      pieces.any(piece => piece.contains(position)) == @gives(span, position)
+    }
+  } by {
+    the_rest_has_the_unmoved_items(self, span, position)
   }
 
   if @share_of_target(span) is some(share) { pieces.push(share) }
   pieces
 }
 
+fn Edit.rest_of(self, span: Span) -> Span? {
+  if @source is some(source) { source.cut_from(span) } else { span }
+}
+
 // A span gets all of the items that land inside it. If they land elsewhere, it keeps its own.
 fn Edit.share_of_target(self, span: Span) -> Span? {
+  claim every position: Position {
+    (result is some(share) and share.contains(position))
+      == (@target is some(target) and target.has(position.numbers) and @gives(span, position))
+  }
+
   target = try @target
   if @before is some(before) and span.start < before and is_before_end(before, span.end) {
     return Span { start: target.start(), end: target.end() }
@@ -55,6 +119,15 @@ fn Edit.share_of_target(self, span: Span) -> Span? {
 
 // Returns what's left of the span once the block has been taken out, if anything is.
 fn Block.cut_from(self, span: Span) -> Span? {
+  claim if not @has(span.start.numbers) {
+    result is some(rest) and rest.start.numbers == @shifted(span.start.numbers, -@count)
+  }
+
+  claim every position: Position {
+    (result is some(rest) and rest.contains(position))
+      == @leaves_in(span, @shifted(position.numbers, @count))
+  }
+
   first_left = if @contains(span.start) { try @end() } else { span.start }
   end = span.end.map(limit => if @contains(limit) { @start() } else { @close_up(limit) })
   Span.of(@close_up(first_left), end)
@@ -63,6 +136,18 @@ fn Block.cut_from(self, span: Span) -> Span? {
 // Returns the span from its first item to its last once the block has been put in, or none if
 // either is too large.
 fn Block.make_room_in(self, take span: Span) -> Span? {
+  claim (result is none) == (@pushes_out(span.start.numbers) or @pushes_out(span.last_item()))
+  claim if result is some(wider) {
+    every position: Position {
+      wider.contains(position)
+        == if @has(position.numbers) {
+          span.start < @start() and span.contains(@start())
+        } else {
+          span.surrounds(@shifted(position.numbers, -@count))
+        }
+    }
+  }
+
   Span { start, end } = take span
   new_start = try @make_room(start)
   limit = end else return Span { start: new_start, end: none }
@@ -81,6 +166,12 @@ fn Block.make_room_in(self, take span: Span) -> Span? {
 // Returns where the span's part of the block is, if it has any, once the block has become `target`.
 fn Block.carry_part_of(self, span: Span, target: Block) -> Span? {
   proved require @count == target.count
+  claim every position: Position {
+    (result is some(part) and part.contains(position))
+      == (target.has(position.numbers)
+        and relocated(position.numbers, target, self) is some(origin)
+        and span.surrounds(origin))
+  }
 
   start = if @contains(span.start) {
     @carry(span.start, target)
@@ -92,4 +183,70 @@ fn Block.carry_part_of(self, span: Span, target: Block) -> Span? {
 
   if span.end is some(end) and @contains(end) { return Span { start, end: @carry(end, target) } }
   Span { start, end: target.end() }
+}
+
+// What comes of applying the edits one at a time. It's none if one of them is refused.
+pub spec fn stretches_after(span: Span, edits: [Edit]) -> List<Span>? {
+  last = edits.last() else return [span]
+  last.apply_to(try stretches_after(span, edits[..edits.size - 1]))
+}
+
+// Whether the span has this position, which is in the new numbering, after the edit.
+pub spec fn Edit.gives(self, span: Span, position: Position) -> Bool {
+  if @lands_inside(span) and @target is some(target) and target.has(position.numbers) {
+    return true
+  }
+
+  origin = relocated(position.numbers, @target, @source) else return false
+  if @source is some(source) { source.leaves_in(span, origin) } else { span.surrounds(origin) }
+}
+
+spec fn Edit.lands_inside(self, span: Span) -> Bool {
+  @before is some(before) and span.contains(before) and before != span.start
+}
+
+// When siblings close up, the last numbers are filled from past the largest Int. An open-ended run
+// has those too, unless the whole run was taken out.
+spec fn Block.leaves_in(self, span: Span, origin: [Int]) -> Bool {
+  takes_whole_run = @has(span.start.numbers) and @first + @count > Int.max_value()
+  span.surrounds(origin) and (fits(origin) or not takes_whole_run)
+}
+
+// The same as `contains`, for numbers that have no limit.
+spec fn Span.surrounds(self, item: [Int]) -> Bool {
+  @start.numbers <= item and (@end is not some(end) or item < end.numbers)
+}
+
+// Whether one of the span's own ends has a number that's within the edit's count of the largest
+// Int.
+pub spec fn Edit.may_refuse(self, span: Span) -> Bool {
+  target = @target else return false
+  limit = Int.max_value() - target.count
+  span.start.numbers.any(number => number >= limit)
+    or (span.end is some(end) and end.numbers.any(number => number >= limit))
+}
+
+// Whether the edit pushes the span's first or last item past the largest Int.
+pub spec fn Edit.must_refuse(self, span: Span) -> Bool {
+  @makes_too_large(span.start.numbers)
+    or (span.surrounds(span.last_item()) and @makes_too_large(span.last_item()))
+}
+
+spec fn Edit.makes_too_large(self, item: [Int]) -> Bool {
+  relocated(item, @source, @target) is some(numbers) and not fits(numbers)
+}
+
+// The sibling just ahead of the span's end, or else the heading. An open-ended run ends with its
+// parent's branch, so none of its unnamed siblings is this item.
+spec fn Span.last_item(self) -> [Int] {
+  claim fits(result)
+
+  end = @end else return []
+  number = end.numbers.last() else return []
+  parent = end.numbers[..end.depth() - 1]
+  if number == 1 { parent } else { parent + [number - 1] }
+}
+
+spec fn Block.pushes_out(self, item: [Int]) -> Bool {
+  @reaches(item) and item[@parent.depth()] + @count > Int.max_value()
 }

@@ -1,0 +1,44 @@
+// Why taking the source out of a span, and then making room for the target, does the whole edit.
+
+part of outline
+
+proof fn the_rest_has_the_unmoved_items(change: Edit, span: Span, position: Position) {
+  spec rest = change.rest_of(span)
+  spec between = if change.target is some(target) { target.close_up(position) } else { position }
+
+  claim if relocated(position.numbers, change.target, none) is some(numbers) {
+    numbers == between.numbers
+      and change.gives(span, position) == (rest is some(kept) and kept.contains(between))
+  }
+
+  claim if change.target is some(target) and rest is some(kept) {
+    if kept.start < target.start() and kept.contains(target.start()) { change.lands_inside(span) }
+  }
+}
+
+proof fn the_rest_is_too_large_if_the_span_is(change: Edit, span: Span) {
+  spec rest = change.rest_of(span)
+
+  claim if change.makes_too_large(span.start.numbers) {
+    change.target is some(target) and rest is some(kept) and target.pushes_out(kept.start.numbers)
+  }
+
+  claim if span.surrounds(span.last_item()) and change.makes_too_large(span.last_item()) {
+    change.target is some(target) and rest is some(kept) and target.pushes_out(kept.last_item())
+  }
+
+  only_making_room_is_too_large(change, span.start.numbers)
+  only_making_room_is_too_large(change, span.last_item())
+}
+
+proof fn only_making_room_is_too_large(change: Edit, item: [Int]) {
+  require fits(item)
+
+  claim if change.makes_too_large(item) {
+    change.target is some(target)
+      and relocated(item, change.source, none) is some(between)
+      and target.pushes_out(between)
+  }
+
+  prove if relocated(item, change.source, none) is some(between) { fits(between) }
+}
