@@ -93,3 +93,8 @@ pub spec fn refusal_of_move(first: Position, before: Position, count: Int) -> Ed
   if is_from(before, first) and before.depth() == first.depth() { return none }
   if number + count - 1 > Int.max_value() { :too_large } else { none }
 }
+
+// Whether the item is itself one of the siblings that the edit deletes or moves.
+pub spec fn Edit.takes_out(self, item: Position) -> Bool {
+  @source is some(source) and source.has(item.numbers) and item.depth() == source.parent.depth() + 1
+}

@@ -14,6 +14,7 @@ pub SpanTooLarge is Shown {
 // Returns the span's separate stretches after the edits, in reading order. They have its surviving
 // items, and those that went in front of one of a stretch's positions, other than its first.
 pub fn Span.renumbered(self, edits: [Edit]) -> List<Span> fails SpanTooLarge {
+  claim succeeds == (stretches_after(self, edits) is not none)
   claim if succeeds { stretches_after(self, edits) == result }
   claim if succeeds {
     every i in 1..result.size { result[i - 1].has_gap_before(result[i]) }
@@ -22,6 +23,7 @@ pub fn Span.renumbered(self, edits: [Edit]) -> List<Span> fails SpanTooLarge {
   claim if fails refusal {
     refusal.span == self
       and 1 <= refusal.edit_number <= edits.size
+      and stretches_after(self, edits[..refusal.edit_number]) is none
       and stretches_after(self, edits[..refusal.edit_number - 1]) is some(earlier)
       and earlier.any(stretch => edits[refusal.edit_number - 1].may_refuse(stretch))
   }
@@ -31,6 +33,7 @@ pub fn Span.renumbered(self, edits: [Edit]) -> List<Span> fails SpanTooLarge {
     invariant stretches_after(self, edits[..index]) == stretches
     invariant every i in 1..stretches.size { stretches[i - 1].has_gap_before(stretches[i]) }
 
+    proof a_refusal_is_final(self, edits, index + 1)
     stretches = change.apply_to(stretches)
       else fail SpanTooLarge { span: self, edit_number: index + 1 }
   }

@@ -42,3 +42,11 @@ proof fn only_making_room_is_too_large(change: Edit, item: [Int]) {
 
   prove if relocated(item, change.source, none) is some(between) { fits(between) }
 }
+
+proof fn a_refusal_is_final(span: Span, edits: [Edit], done: Int) {
+  require 0 <= done <= edits.size
+
+  claim if stretches_after(span, edits[..done]) is none { stretches_after(span, edits) is none }
+
+  if done < edits.size { a_refusal_is_final(span, edits[..edits.size - 1], done) }
+}
