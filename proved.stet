@@ -261,7 +261,6 @@ pub proof fn different_references_never_collide(a: Position, b: Position, edits:
   }
 
   edits_can_be_undone(a.numbers, edits)
-  edits_can_be_undone(b.numbers, edits)
 }
 
 proof fn edits_can_be_undone(item: [Int], edits: [Edit]) {

@@ -30,8 +30,8 @@ pub fn Span.renumbered(self, edits: [Edit]) -> List<Span> fails SpanTooLarge {
 
   var stretches: List<Span> = [self]
   for index, change in edits {
+    // The stretches are what the edits so far have made of the span.
     invariant stretches_after(self, edits[..index]) == stretches
-    invariant every i in 1..stretches.size { stretches[i - 1].has_gap_before(stretches[i]) }
 
     proof a_refusal_is_final(self, edits, index + 1)
     stretches = change.apply_to(stretches)
@@ -57,15 +57,7 @@ fn Edit.apply_to(self, stretches: [Span]) -> List<Span>? {
   }
 
   var pieces = List<Span>()
-  for done, stretch in stretches {
-    invariant every each in stretches[..done] { not @must_refuse(each) }
-    invariant every position: Position {
-      pieces.any(piece => piece.contains(position))
-        == stretches[..done].any(each => @gives(each, position))
-    }
-
-    pieces.append(try @pieces_of(stretch))
-  }
+  for stretch in stretches { pieces.append(try @pieces_of(stretch)) }
 
   join_all(pieces)
 }

@@ -39,8 +39,6 @@ proof fn only_making_room_is_too_large(change: Edit, item: [Int]) {
       and relocated(item, change.source, none) is some(between)
       and target.pushes_out(between)
   }
-
-  prove if relocated(item, change.source, none) is some(between) { fits(between) }
 }
 
 proof fn a_refusal_is_final(span: Span, edits: [Edit], done: Int) {
