@@ -51,5 +51,7 @@ None.
   as it was given, even if a later reference is too large at an earlier edit.
 - Items land inside a stretch if they go in front of a position that it contains, other than its
   first. Stretches are joined after each edit, and the next treats each as a span of its own.
-- An open-ended run stays open-ended. Its unnamed siblings cause no refusal and leave no gap.
+- An open-ended run stays open-ended. Its unnamed siblings cause no refusal and leave no gap. But
+  an edit whose count takes in every one of its siblings, up to the largest Int, leaves none of it
+  behind.
 - A span is refused if an edit would push the first or last item of a stretch past the largest Int.

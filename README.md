@@ -49,10 +49,8 @@ and down a path. Any of the three can be left out.
 | `rebase(references, old_parent, new_parent)` | Moves positions to a new parent. It fails with `OutsideBranch` if one isn't in the old parent's branch. |
 | `rebased(old_parent, new_parent)` | Moves one position or span, or returns none if it isn't in that branch. |
 
-To move a branch and leave the other references where they are, write
-`references.map(reference => reference.rebased(old_parent, new_parent) else reference)`. Check first that
-none of the others is in the new parent's branch, since nothing stops them colliding: if 3.2 becomes
-5, then 3.2.1 and an old 5.1 both end up as 5.1.
+Rebasing leaves a branch's old and new siblings alone, so if 3.2 becomes 5, then 3.2.1 collides with
+an old 5.1. To move a branch within its outline, use an [edit](#edits), which renumbers them too.
 
 ## Spans
 A `Span` is an unbroken stretch of reading order. It's never empty, so making one that ends too early
@@ -82,6 +80,61 @@ A `Run` has `contains(position)`, `span()`, a `first` position, and one of these
 A span may need three runs for each level, and each run holds a full position, so the time and memory
 of `runs()` grow with the square of the depth. At 10,000 levels, that's about a second and a gigabyte.
 It only takes 40 KB of text to write such a span, so limit the `depth()` of positions from outside.
+
+## Edits
+When clauses are inserted, deleted or moved, their later siblings change number too. An `Edit`
+describes such a change, and a list of them renumbers references and spans.
+
+```stet
+import docs/outline { Edit, Position, Span, renumber, trace_back }
+
+fn at(text: Str) -> Position { Position.parse(text) }
+
+fn main() {
+  edits = [Edit.insert(at("2")), Edit.move(at("4.1"), at("1")), Edit.delete(at("4"))]
+  Console.print("{renumber([at("3.1.2"), at("2.5")], edits)}")  // [1.2, deleted by edit 3]
+  Console.print("{trace_back([at("4.1"), at("3")], edits)}")  // [3.2, inserted by edit 1]
+
+  stretches = Span.through(at("3.1"), at("3.4")).renumbered([Edit.move(at("3.2"), at("5"))])
+  Console.print("{stretches.map(stretch => stretch.runs())}")  // [[3.1-3.3], [5]]
+}
+```
+
+An edit acts on `count` consecutive siblings with their whole branches, or on one if that's left out.
+Its positions are in the numbering from just before it.
+
+| Call | What it does |
+|-|-|
+| `Edit.insert(before, count)` | Puts new items in front of `before`. That item and its later siblings make room. |
+| `Edit.delete(first, count)` | Deletes the items from `first` on. Their later siblings close up. |
+| `Edit.move(first, before, count)` | Moves the items from `first` on in front of `before`, at any level. Nothing changes if that's `first`, or the sibling just after the last item. |
+
+They fail with an `EditError`, which is `:names_root`, `:count_below_one`, `:too_large` if the edit's
+own items would pass the largest Int, or `:into_itself` for a move to anywhere else among its own
+items or their descendants.
+
+A list's edits are applied in turn, and counted from 1.
+
+| Call | What it does |
+|-|-|
+| `renumber(references, edits)` | Gives each reference's `Fate`, in the order given: `:now_at(position)` or `:deleted_by(edit_number)`. |
+| `trace_back(references, edits)` | Gives the `Origin` of each position of the new draft: `:was_at(position)` or `:inserted_by(edit_number)`. |
+| `span.renumbered(edits)` | Gives the span's separate stretches in reading order, or an empty list if all of it was deleted. |
+
+If a number would pass the largest Int, the first two fail with a `ReferenceTooLarge`, which names the
+first such reference and the edit.
+
+A span keeps its surviving items wherever they go. Inserted or moved items join it if they go in front
+of a position that it contains, other than its first. Stretches that touch are joined after each edit,
+and the next edit treats each stretch as a span of its own.
+
+**A span fails with `SpanTooLarge` if an edit would push a stretch's first or last item past the
+largest Int.** An open-ended run names no last sibling, so `3.4-` just becomes `3.5-` or `3.3-`. A run
+that ends at the largest Int is open-ended, here as everywhere.
+
+The time is about the number of references, or of stretches, times the number of edits. With 1,000
+edits, 10,000 references take under a tenth of a second, and 10,000 spans a second or two. A span's
+ends are copied at each edit, so its time grows with their depth too.
 
 ## What's proved
 These hold for all inputs, short of running out of memory, and rely on the claims of Stet's standard
@@ -119,6 +172,23 @@ library. The laws that relate several calls are in proved.stet.
 - A run's printed text names exactly the positions that the run contains. What a text names is
   defined by `run_text_names` in runs.stet, which follows the table above.
 
+**Edits**
+- An edit is refused exactly for the reasons above, each with its own `EditError`.
+- An insert, a delete and a move each send every item where the table above says. Only a delete's own
+  items are reported deleted, and only an insert's are reported new.
+- A list of edits gives the same answers as its edits taken one at a time, in the order given. It's
+  refused exactly when a number would pass the largest Int, naming the first such reference and its
+  edit.
+- Different references never collide, and tracing one back gives exactly the original. Renumbering
+  undoes tracing back too.
+- A renumbered span has each surviving item exactly if it had it before or the item landed inside it,
+  and each new item exactly if that landed inside it. Nothing is left if one edit deletes all of it.
+- Its stretches are in reading order with gaps between them, and have the same positions as when the
+  edits are taken one at a time.
+- An open-ended run stays open-ended, from any of its siblings that isn't itself deleted or moved.
+- A span is refused if an edit pushes a stretch's first or last item past the largest Int. It's never
+  refused unless a stretch's start or end has a number within that edit's count of the largest Int.
+
 Every call finishes, and none panics. None of these rules depends on a check at run time. But a
 `Number` or an `up` that your own code works out is checked as it runs, and it panics there if the
 number is below 1 or `up` is negative.
@@ -126,12 +196,16 @@ number is below 1 or `up` is negative.
 ## What's only tested
 - The words of each refusal, which are compared in full.
 - The printed text of offsets and spans, which is read back for drawn values.
+- The printed text of a `Fate` and an `Origin`.
+- That a span which an edit pushes right up to the largest Int is still accepted.
 - That JSON accepts and refuses the same strings as `parse` and refuses numbers, and that positions
   work as a Map's keys.
-- Large inputs: a depth of 100,000 for offsets and text, 1,000 for runs, and 50,000 references.
+- Large inputs: a depth of 100,000 for offsets and text, 1,000 for runs, 50,000 references to rebase,
+  and 10,000 to renumber through 1,000 edits.
 - That work grows about in step with the input, even if it mixes deep positions with many short ones.
-  test/growth.sh counts it. `runs()` is the exception, and nothing is proved about time or memory.
+  test/growth.sh counts it. The exceptions are `runs()` and renumbering, which grows in step with the
+  references and with the edits. Nothing is proved about time or memory.
 
 In case a claim is itself wrong, the tests also compare parsing with a separate model of its rules,
 read printed runs with a separate reader, and compare spans and runs with a small outline that's
-written out in full.
+written out in full. They compare renumbering with a draft that's edited by cutting and pasting lines.

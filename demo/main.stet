@@ -1,6 +1,6 @@
-// An editor's work on a contract: following a cross-reference, moving a clause, and describing the
-// passages that two reviewers marked.
-import outline { Offset, Position, Span }
+// An editor's work on a contract: following a cross-reference, moving a clause, describing the
+// passages that two reviewers marked, and mending references after a redraft.
+import outline { Edit, Offset, Position, Span }
 
 fn follow_a_reference() {
   clause = Position.parse("3.2.1")
@@ -30,8 +30,19 @@ fn compare_reviews() {
   if first.join(second) is some(either) { Console.print("In all, they marked {either.runs()}") }
 }
 
+fn redraft() {
+  edits = [Edit.move(Position.parse("3.2"), Position.parse("5")), Edit.delete(Position.parse("1"))]
+  references = ["1.4", "3.2.1", "3.3", "5.1"].map(text => Position.parse(text))
+  Console.print("After the redraft, {references} are {outline.renumber(references, edits)}")
+
+  passage = Span.through(Position.parse("3.1"), Position.parse("3.4"))
+  runs = passage.renumbered(edits).flat_map(stretch => stretch.runs())
+  Console.print("The passage {passage.runs()} is now {runs}")
+}
+
 fn main() {
   follow_a_reference()
   move_a_clause()
   compare_reviews()
+  redraft()
 }

@@ -12,5 +12,7 @@ test "the demo prints what it works out" {
     "When 3.2 becomes 5, [3.2, 3.2.1, 3.2.10.4] become [5, 5.1, 5.10.4]",
     "Both marked [2.4-, 3]",
     "In all, they marked [1.2.3-, 1.3-, 2-3, 4 (heading), 4.1-4.2]",
+    "After the redraft, [1.4, 3.2.1, 3.3, 5.1] are [deleted by edit 2, 4.1, 2.2, 5.1]",
+    "The passage [3.1-3.4] is now [2.1-2.3, 4]",
   ]
 }
