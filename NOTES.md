@@ -1,7 +1,12 @@
 # Notes
 
 ## Open questions
-None.
+1. How should legal style write 9, 22 and 24 at the third level? The ticket asks for (i), (v) and (x),
+   but also has those read as the numerals 1, 5 and 10. So 3.2.9 would read back as 3.2.1, which
+   breaks rule 9. The rule is kept: just those three are written in digits, as in 3.2(9), and reading
+   is as the ticket says. A contract's own 3.2(i), if it follows 3.2(h), is still read as 3.2.1. The
+   other way is to read those three as letters at the third level, which would misread contracts that
+   have numerals there, such as 4(b)(i).
 
 ## Rules that must always hold
 1. Adding the difference of two positions to the first gives exactly the second.
@@ -13,11 +18,14 @@ None.
 6. Joining, intersecting or rewriting spans never adds or loses a position.
 7. No shorter list of runs covers the same span.
 8. Two spans are equal exactly when they contain the same positions.
-9. A position reads back from its text, and a run's text names exactly the positions in the run.
+9. A position reads back from its text, in either style, and a run's text names exactly the positions
+   in the run.
 10. A renumbered reference names the same item as before, or is reported deleted. Different
     references never collide, and tracing one back gives exactly the original.
 11. A renumbered span has exactly its surviving items and those that landed inside it.
 12. A list of edits gives the same positions and stretches as its edits taken one at a time.
+13. A text of dotted numbers alone gives the same position as it did before labels were accepted.
+14. A position is the same in either style: 3.2(b) equals 3.2.2, and sorts and renumbers as it does.
 
 ## Other rules
 - A span holds a heading that it passes, so 2 through 3.1 has item 3 itself, but not 3.2.
@@ -28,8 +36,8 @@ None.
 - The package sets no limit on depth. Callers limit it, for positions that they don't trust.
 - Only positions have to be saved. Offsets, spans and edits have no JSON and no parser.
 - Parsing accepts a trailing dot and leading zeros, so "3.2." and "3.02" are both 3.2.
-- Parsing refuses a 0, an empty text or level, and any character but an ASCII digit or a dot, such
-  as a sign or whitespace. If several levels are bad, it names the first.
+- Parsing refuses a 0, an empty text or level, and any character in a dotted number but an ASCII
+  digit, such as a sign or whitespace. If several levels are bad, it names the first.
 - JSON refuses a position that's a bare number, and a Map with two spellings of one key.
 - If a chain's second step would be refused, the chain is refused for the same reason.
 - A refused rebase names the first reference that's outside the branch.
@@ -38,6 +46,14 @@ None.
 - A span prints with the first position that it leaves out, so 1.2 through 3 is "1.2 until 4".
 - The whole outline is one open-ended run from the root, which prints as "everything".
 - No sibling comes after the largest Int, so a run that reaches it is open-ended.
+
+### Legal style
+- Levels after the second are written as bracketed labels: a letter at the third, a roman numeral up
+  to xxxix at the fourth, and otherwise digits. The letters i, v and x aren't written (question 1).
+- Any kind of label is read at any level after the first. A lone i, v or x is a numeral, and a lone
+  c, d, l or m is a letter.
+- A label's level runs up to the next opening bracket, so whatever follows its closing bracket makes
+  that level malformed. Level 3 of "3.2(a).1", "3.2(0)x" and "3.2(0" isn't a number.
 
 ### Edits
 - An edit inserts, deletes or moves consecutive siblings with their whole branches. Its positions are
