@@ -6,6 +6,6 @@ pub module
 must not panic
 must terminate
 
-part position, offset, rebase, span, combine, runs
+part position, labels, offset, rebase, span, combine, runs
 part block, edits, renumber, stretches
 part proofs/position, proofs/runs, proofs/renumber, proofs/stretches

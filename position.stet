@@ -48,15 +48,16 @@ pub ParseError is Shown {
   }
 }
 
-// Reads a position such as "3.2.1". Documents also write "3.2." and "3.02", which both mean 3.2.
+// Reads a position such as "3.2.1" or "3.2(a)(iv)". A label is a roman numeral up to xxxix, any
+// other lowercase letter, or digits. Documents also write "3.2." and "3.02", which both mean 3.2.
 // The root is ".". An empty text is refused, so that a blank field can't mean the whole outline.
 pub fn Position.parse(text: Str) -> Position fails ParseError {
   spec levels = levels_of(text)
 
-  claim succeeds == every digits in levels { spells_number(digits) }
+  claim succeeds == every level in levels { spells_number(level) }
   claim if succeeds { result.numbers == numbers_in(text) }
   claim if fails refusal {
-    levels.find_where(digits => not spells_number(digits)) is some(bad)
+    levels.find_where(level => not spells_number(level)) is some(bad)
       and refusal.explains(levels[bad], bad + 1)
   }
 
@@ -64,23 +65,40 @@ pub fn Position.parse(text: Str) -> Position fails ParseError {
 
   if text == "." { return Position.root() }
 
+  (before_bracket, after_bracket) = text.trim_suffix(".").cut('(')
+  spec dotted_levels = before_bracket.parts('.')
   var numbers = List<Number>()
-  for digits in text.trim_suffix(".").split('.') {
-    invariant numbers.size <= levels.size and _rest.remaining() == levels[numbers.size..]
-    invariant every i, number in numbers {
-      spells_number(levels[i]) and number == value_of_digits(levels[i], 10)
-    }
+  for digits in before_bracket.split('.') {
+    invariant numbers.size <= dotted_levels.size
+    invariant _rest.remaining() == dotted_levels[numbers.size..]
+    invariant every i, number in numbers { number == value_of_level(levels[i]) }
 
     numbers.push(parse_number(digits, numbers.size + 1))
+  }
+
+  if after_bracket is some(labels) {
+    for label in labels.split('(') {
+      invariant dotted_levels.size <= numbers.size <= levels.size
+      invariant _rest.remaining() == labels.parts('(')[numbers.size - dotted_levels.size..]
+      invariant every i, number in numbers { number == value_of_level(levels[i]) }
+
+      numbers.push(parse_label(label, numbers.size + 1))
+    }
   }
 
   Position { numbers }
 }
 
 fn parse_number(digits: Str, level: Int) -> Number fails ParseError {
-  claim succeeds == spells_number(digits)
+  claim succeeds == (is_digits(digits) and spells_number(digits))
   claim if succeeds { result == value_of_digits(digits, 10) }
-  claim if fails refusal { refusal.explains(digits, level) }
+  claim if fails refusal {
+    if is_digits(digits) {
+      refusal.explains(digits, level)
+    } else {
+      refusal == :not_a_number(level)
+    }
+  }
 
   if digits.is_empty() or not digits.bytes.all(byte => byte.is_digit()) {
     fail :not_a_number(level)
@@ -90,14 +108,24 @@ fn parse_number(digits: Str, level: Int) -> Number fails ParseError {
   Number.of(value) else fail :zero(level)
 }
 
-// The text of each level. One trailing dot is ignored, and the root has no levels.
+// The text of each level. One trailing dot is ignored, and the root has no levels. Dots divide them
+// up to the first opening bracket, and from there each opening bracket begins one.
 pub spec fn levels_of(text: [u8]) -> [[u8]] {
   if text == "." { return [] }
-  if text.ends_with(".") { text[..text.size - 1].parts('.') } else { text.parts('.') }
+  trimmed = if text.ends_with(".") { text[..text.size - 1] } else { text }
+  (before_bracket, after_bracket) = trimmed.cut('(')
+  labels = after_bracket else return trimmed.parts('.')
+  before_bracket.parts('.') + labels.parts('(').map(label => "(" + label)
 }
 
+// A malformed level counts as 0, which is no item's number.
 pub spec fn numbers_in(text: [u8]) -> [Int] {
-  levels_of(text).map(digits => value_of_digits(digits, 10))
+  levels_of(text).map(level => value_of_level(level) else 0)
+}
+
+// Returns none if the level is malformed.
+pub spec fn value_of_level(text: [u8]) -> Int? {
+  if is_digits(text) { value_of_digits(text, 10) } else { value_of_label(try label_in(text)) }
 }
 
 pub spec fn is_digits(text: [u8]) -> Bool {
@@ -105,16 +133,16 @@ pub spec fn is_digits(text: [u8]) -> Bool {
 }
 
 pub spec fn spells_number(text: [u8]) -> Bool {
-  is_digits(text) and 1 <= value_of_digits(text, 10) <= Int.max_value()
+  value_of_level(text) is some(value) and 1 <= value <= Int.max_value()
 }
 
 // Whether this is the right refusal for a level that has this text.
 pub spec fn ParseError.explains(self, text: [u8], level: Int) -> Bool {
   match self {
-    :not_a_number(named) => named == level and not is_digits(text)
-    :zero(named) => named == level and is_digits(text) and value_of_digits(text, 10) == 0
+    :not_a_number(named) => named == level and value_of_level(text) is none
+    :zero(named) => named == level and value_of_level(text) == 0
     :too_large(named) =>
-      named == level and is_digits(text) and value_of_digits(text, 10) > Int.max_value()
+      named == level and value_of_level(text) is some(value) and value > Int.max_value()
   }
 }
 

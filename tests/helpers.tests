@@ -1,6 +1,7 @@
 import outline { Edit, Position, Span }
 
 pub const max_number = Int.max_value()
+pub const alphabet = "abcdefghijklmnopqrstuvwxyz"
 
 pub fn at(text: Str) -> Position {
   Position.parse(text) catch e { panic("{text}: {e}") }
@@ -16,6 +17,12 @@ pub fn delete(first: Str, count: Int = 1) -> Edit { Edit.delete(at(first), count
 
 pub fn move(first: Str, before: Str, count: Int = 1) -> Edit {
   Edit.move(at(first), at(before), count)
+}
+
+// Spells a number below 40 by shortening a tally, and not from a table as the package does.
+pub fn roman_numeral(number: Size) -> Text {
+  tens_and_fives = "i".repeat(number).replace("iiiii", "v").replace("vv", "x")
+  tens_and_fives.replace("viiii", "ix").replace("iiii", "iv")
 }
 
 // Lists an outline in which each item has `width` children, as a reader would meet its items.

@@ -1,7 +1,7 @@
 // Compares parsing with the rules in NOTES.md, on texts that the package didn't print.
 import json
 import outline { Number, ParseError, Position }
-import ./helpers { max_number }
+import ./helpers { alphabet, max_number, roman_numeral }
 
 type Reading = accepted(List<Number>) | refused(ParseError)
 
@@ -10,8 +10,17 @@ type Reading = accepted(List<Number>) | refused(ParseError)
 fn read_by_the_rules(text: Str) -> Reading {
   if text == "." { return :accepted([]) }
 
-  // Each number is ended by a dot, though the last dot may be left off.
-  dotted = if text.ends_with(".") { "{text}" } else { "{text}." }
+  // Each opening bracket begins a label.
+  var pieces: List<Text> = [""]
+  for char in text.trim_suffix(".").chars {
+    if char == '(' { pieces.push("") }
+    pieces[pieces.size - 1].push_char(char)
+  }
+
+  // Labels are turned into dotted numbers, as an editor would by hand. Each is ended by a dot.
+  var dotted = "{pieces[0]}."
+  for label in pieces[1..] { dotted.add("{digits_of_label(label)}.") }
+
   var numbers = List<Number>(), value: Int? = 0, has_digits = false
   for char in dotted.chars {
     level = numbers.size + 1
@@ -30,6 +39,21 @@ fn read_by_the_rules(text: Str) -> Reading {
   }
 
   :accepted(numbers)
+}
+
+// A malformed label has no digits, and so is refused as an empty level is.
+fn digits_of_label(bracketed: Str) -> Text {
+  label = bracketed[1..].strip_suffix(")") else return ""
+  if label.chars.all(char => char is '0'..='9') { return label }
+  for number in 1..=39 {
+    if label == roman_numeral(number) { return "{number}" }
+  }
+
+  for index, letter in alphabet.char_list() {
+    if label == "{letter}" { return "{index + 1}" }
+  }
+
+  ""
 }
 
 // A value is none once it has grown too large.
@@ -52,14 +76,28 @@ fn expect_the_rules_are_kept(text: Str) {
   }
 }
 
-test "every text of up to six digits, dots, signs and spaces is parsed by the rules" {
-  var texts: List<Text> = [""]
-  for size in 0..=6 {
-    if size > 0 {
-      texts = texts.flat_map(text => "019.+- ".chars.map(char => "{text}{char}"))
-    }
+fn all_texts(chars: Str, max_size: Size) -> List<Text> {
+  var texts: List<Text> = [""], longest: List<Text> = [""]
+  for _ in 0..max_size {
+    longest = longest.flat_map(text => chars.chars.map(char => "{text}{char}"))
+    texts.extend(longest)
+  }
 
-    for text in texts { expect_the_rules_are_kept(text) }
+  texts
+}
+
+test "every text of up to six digits, dots, signs and spaces is parsed by the rules" {
+  for text in all_texts("019.+- ", 6) { expect_the_rules_are_kept(text) }
+}
+
+test "every short mix of brackets, dots, digits and letters is parsed by the rules" {
+  start = each("", "3", "3.2(b)")
+  for text in all_texts("().01ai", 5) { expect_the_rules_are_kept(start + text) }
+}
+
+test "every label of up to two letters, or eight of i, v and x, is parsed by the rules" {
+  for label in all_texts(alphabet, 2) + all_texts("ivx", 8) {
+    expect_the_rules_are_kept("3({label})")
   }
 }
 
@@ -69,8 +107,20 @@ test "a stray character is refused wherever it's put" {
   for char in List.filled_by(128, code => Char(u8(code))) + look_alikes {
     if char is '0'..='9' | '.' { continue }
     for index in 0..=text.size {
+      // A bracket straight after a number begins the next level, and leaves it unclosed.
+      begins_level = char == '(' and index > 0 and text[index - 1].is_digit()
       expect Position.parse("{text[..index]}{char}{text[index..]}") fails :not_a_number(level)
-        and level == text[..index].count(".") + 1
+        and level == text[..index].count(".") + if begins_level { 2 } else { 1 }
+    }
+  }
+}
+
+test "any character in or around a label is parsed by the rules" {
+  text = each("3()", "3(b)(xi)(12).")
+  look_alikes = "аıéⅳ（）٣\u{a0}".char_list()
+  for char in List.filled_by(128, code => Char(u8(code))) + look_alikes {
+    for index in 0..=text.size {
+      expect_the_rules_are_kept("{text[..index]}{char}{text[index..]}")
     }
   }
 }
@@ -103,4 +153,20 @@ test "a drawn text is parsed by the rules" (levels: List<DrawnLevel>) {
 
 test "a drawn level is parsed by the rules at any depth" (parent: Position, level: DrawnLevel) {
   expect_the_rules_are_kept("{parent}.{level.text()}")
+}
+
+type DrawnLabel = letter(u8) | numeral(u8) | number(Number) | like_a_level(DrawnLevel)
+
+fn DrawnLabel.text(self) -> Text {
+  match self {
+    :letter(index) => "({Char(alphabet[index % 26])})"
+    :numeral(index) => "({roman_numeral(index % 39 + 1)})"
+    :number(number) => "({number})"
+    :like_a_level(level) => "({level.text()})"
+  }
+}
+
+test "drawn labels are parsed by the rules" (parent: Position, labels: List<DrawnLabel>) {
+  text = "{parent}" + labels.map(label => label.text()).join("")
+  for ending in ["", ".", "..", ".1"] { expect_the_rules_are_kept(text + ending) }
 }

@@ -1,0 +1,50 @@
+// Legal style, in which the lower levels are bracketed labels, as in 3.2(a)(iv).
+
+part of outline
+
+// The roman numerals from 1 to 39. No other spelling is a numeral.
+const numerals: List<Text> = [
+  "i", "ii", "iii", "iv", "v", "vi", "vii", "viii", "ix", "x",
+  "xi", "xii", "xiii", "xiv", "xv", "xvi", "xvii", "xviii", "xix", "xx",
+  "xxi", "xxii", "xxiii", "xxiv", "xxv", "xxvi", "xxvii", "xxviii", "xxix", "xxx",
+  "xxxi", "xxxii", "xxxiii", "xxxiv", "xxxv", "xxxvi", "xxxvii", "xxxviii", "xxxix",
+]
+
+// Reads what follows an opening bracket, up to the next one, such as "iv)".
+fn parse_label(text: Str, level: Int) -> Number fails ParseError {
+  claim succeeds == spells_number("(" + text)
+  claim if succeeds { result == value_of_level("(" + text) }
+  claim if fails refusal { refusal.explains("(" + text, level) }
+
+  label = text.strip_suffix(")") else fail :not_a_number(level)
+
+  // Numerals come first, since i, v and x are letters too.
+  if numerals.find_where(numeral => numeral == label) is some(index) { return index + 1 }
+  if label.size == 1 and label[0] is 'a'..='z' { return Int(label[0] - 'a') + 1 }
+  parse_number(label, level)
+}
+
+// What's between a level's brackets, or none if it isn't in brackets.
+pub spec fn label_in(level: [u8]) -> [u8]? {
+  if level.size < 2 or level[0] != '(' or level[level.size - 1] != ')' { return none }
+  level[1..level.size - 1]
+}
+
+// Returns none if the label is malformed.
+pub spec fn value_of_label(label: [u8]) -> Int? {
+  if range_list(1, 40).first_where(number => roman(number) == label) is some(number) {
+    return number
+  }
+
+  if label.size == 1 and 'a' <= label[0] <= 'z' { return Int(label[0]) - Int('a') + 1 }
+  if is_digits(label) { value_of_digits(label, 10) } else { none }
+}
+
+// The usual spelling of a roman numeral below 40.
+pub spec fn roman(number: Int) -> [u8] {
+  if number <= 0 { return "" }
+  if number >= 10 { return "x" + roman(number - 10) }
+  if number == 9 { return "ix" }
+  if number >= 5 { return "v" + roman(number - 5) }
+  if number == 4 { "iv" } else { "i" + roman(number - 1) }
+}

@@ -1,0 +1,52 @@
+import json
+import outline { Position }
+import ./helpers { at, max_number, through }
+
+test "labels are read after one or more dotted numbers" {
+  expect at("3.2(a)(iv)").numbers == [3, 2, 1, 4]
+  expect at("4(b)").numbers == [4, 2]
+  expect at("3.2.1(d)").numbers == [3, 2, 1, 4]
+  expect at("7(xiv)(m)(02).").numbers == [7, 14, 13, 2]
+  expect at("3({max_number})").numbers == [3, max_number]
+}
+
+test "a lone i, v or x is a numeral at any level, and c, d, l and m are letters" {
+  parent = each("3", "3.2", "3.2(h)", "3.2(a)(ii)")
+  for (label, number) in [("i", 1), ("v", 5), ("x", 10), ("c", 3), ("d", 4), ("l", 12), ("m", 13)] {
+    expect at("{parent}({label})") == at(parent).child(number)
+  }
+}
+
+test "a malformed or unclosed label isn't a number" {
+  expect Position.parse(each("(a)", ".(a)")) fails :not_a_number(1)
+  expect Position.parse("3.2 (a)") fails :not_a_number(2)
+  expect Position.parse(
+    each("3.2(A)", "3.2(aa)", "3.2()", "3.2(a", "3.2.(a)", "3.2(a).1")
+  ) fails :not_a_number(3)
+
+  expect Position.parse(each("3.2(a)(iiii)", "3.2(a)(xl)")) fails :not_a_number(4)
+}
+
+test "a label's level runs up to the next opening bracket" {
+  expect Position.parse(
+    each("3.2(0", "3.2(0)x", "3.2(a))", "3.2((a))", "3.2(a).(i)", "3.2(a) (i)", "3.2(a)..")
+  ) fails :not_a_number(3)
+}
+
+test "a label's digits are refused as a dotted number's are, at the first bad level" {
+  expect Position.parse("3.2(0)(A)") fails :zero(3)
+  expect Position.parse("3(9223372036854775808)") fails :too_large(2)
+  expect Position.parse("3.0(a") fails :zero(2)
+}
+
+test "a position is the same in either style" {
+  expect at("3.2(b)") == at("3.2.2")
+  expect at("3.2.1") < at("3.2(b)") < at("3.2(b)(v)") < at("3.2(b)(ix)") < at("3.2.3")
+  expect json.try_decode<Map<Position, Int>>(`{"3.2.2":1,"3.2(b)":2}`) is none
+}
+
+test "JSON and runs still write dotted numbers" {
+  position = json.decode<Position>(`"3.2(b)"`)
+  expect position == at("3.2.2") and json.encode(position) == `"3.2.2"`
+  expect "{through("3.2(a)", "3.2(c)").runs()}" == "[3.2.1-3.2.3]"
+}
