@@ -10,6 +10,24 @@ const numerals: List<Text> = [
   "xxxi", "xxxii", "xxxiii", "xxxiv", "xxxv", "xxxvi", "xxxvii", "xxxviii", "xxxix",
 ]
 
+// The position's text in legal style, such as "3.2(a)(iv)". At the third level, 9, 22 and 24 are
+// written in digits, since (i), (v) and (x) would be read back as 1, 5 and 10.
+pub fn Position.legal_text(self) -> Text {
+  var text = "{Position { numbers: @numbers.first_items(2) }}"
+  for index in 2..@depth() { text.add("({label_for(@numbers[index], index + 1)})") }
+  text
+}
+
+fn label_for(number: Number, level: Int) -> Text {
+  if level == 3 and number <= 26 {
+    letter = Char('a' + u8(number - 1))
+    if letter is not ('i' | 'v' | 'x') { return "{letter}" }
+  }
+
+  if level == 4 and number <= numerals.size { return numerals[number - 1] }
+  "{number}"
+}
+
 // Reads what follows an opening bracket, up to the next one, such as "iv)".
 fn parse_label(text: Str, level: Int) -> Number fails ParseError {
   claim succeeds == spells_number("(" + text)

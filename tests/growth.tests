@@ -74,6 +74,10 @@ pub fn printing_and_parsing(n: Size) -> Int {
   landmarks(n).sum(position => Position.parse("{position}").depth())
 }
 
+pub fn writing_and_reading_labels(n: Size) -> Int {
+  landmarks(n).sum(position => Position.parse(position.legal_text()).depth())
+}
+
 pub fn renumbering_many_references(n: Size) -> Int {
   references = short_positions(n, 1) + landmarks(n)
   edits = landmarks(n).flat_map(top => {

@@ -1,6 +1,6 @@
 import json
-import outline { Position }
-import ./helpers { at, max_number, through }
+import outline { Position, renumber }
+import ./helpers { alphabet, at, insert, max_number, roman_numeral, through }
 
 test "labels are read after one or more dotted numbers" {
   expect at("3.2(a)(iv)").numbers == [3, 2, 1, 4]
@@ -49,4 +49,58 @@ test "JSON and runs still write dotted numbers" {
   position = json.decode<Position>(`"3.2(b)"`)
   expect position == at("3.2.2") and json.encode(position) == `"3.2.2"`
   expect "{through("3.2(a)", "3.2(c)").runs()}" == "[3.2.1-3.2.3]"
+}
+
+fn in_legal_style(dotted: Str) -> Text { at(dotted).legal_text() }
+
+test in_legal_style {
+  "."           => "."
+  "3"           => "3"
+  "3.2"         => "3.2"
+  "3.2.1"       => "3.2(a)"
+  "3.2.1.4"     => "3.2(a)(iv)"
+  "3.2.3.1"     => "3.2(c)(i)"
+  "12.10.2.9.3" => "12.10(b)(ix)(3)"
+  "3.2.26.39"   => "3.2(z)(xxxix)"
+  "3.2.27.40"   => "3.2(27)(40)"
+  "3.2.27.2"    => "3.2(27)(ii)"
+}
+
+test "a letter that would be read as a numeral is written in digits" {
+  expect in_legal_style("3.2.9") == "3.2(9)"
+  expect in_legal_style("3.2.22.5") == "3.2(22)(v)"
+  expect in_legal_style("3.2.24.24") == "3.2(24)(xxiv)"
+}
+
+test "every other letter, and every numeral, is written at its own level" {
+  for index, letter in alphabet.char_list() {
+    if letter is 'i' | 'v' | 'x' { continue }
+    expect in_legal_style("3.2.{index + 1}") == "3.2({letter})"
+  }
+
+  for number in 1..=39 {
+    expect in_legal_style("3.2.1.{number}.{number}") == "3.2(a)({roman_numeral(number)})({number})"
+  }
+}
+
+test "every letter and numeral reads back, and so do the numbers just past them" {
+  for third in 1..=41 {
+    for fourth in 1..=41 {
+      position = Position { numbers: [3, 2, third, fourth] }
+      expect at(position.legal_text()) == position
+    }
+  }
+}
+
+test "a drawn position reads back from its legal text" (position: Position) {
+  expect at(position.legal_text()) == position
+}
+
+test "references in legal style are renumbered" {
+  references = ["3.2(a)", "3.2(b)(iii)", "3.2(z)"].map(text => at(text))
+  texts = renumber(references, [insert("3.2(b)")]).map(fate => {
+    if fate is :now_at(position) { position.legal_text() } else { "{fate}" }
+  })
+
+  expect texts == ["3.2(a)", "3.2(c)(iii)", "3.2(27)"]
 }

@@ -10,6 +10,7 @@ test "arithmetic and text work at a depth of 100,000" {
   expect a.plus(b.minus(a)) == b
   expect b.minus(a).then(a.minus(b)).up == 99_999
   expect Position.parse("{a}") == a
+  expect Position.parse(a.legal_text()) == a
 }
 
 test "a span of 1,000 levels takes one run for each level up, and two for each level down" {
