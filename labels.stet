@@ -35,6 +35,9 @@ fn parse_label(text: Str, level: Int) -> Number fails ParseError {
   claim if fails refusal { refusal.explains("(" + text, level) }
 
   label = text.strip_suffix(")") else fail :not_a_number(level)
+  proof a_bracketed_level_has_its_labels_value(label)
+  prove "(" + text == "(" + label + ")"
+  proof numerals_are_roman()
 
   // Numerals come first, since i, v and x are letters too.
   if numerals.find_where(numeral => numeral == label) is some(index) { return index + 1 }

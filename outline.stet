@@ -8,4 +8,4 @@ must terminate
 
 part position, labels, offset, rebase, span, combine, runs
 part block, edits, renumber, stretches
-part proofs/position, proofs/runs, proofs/renumber, proofs/stretches
+part proofs/position, proofs/labels, proofs/runs, proofs/renumber, proofs/stretches

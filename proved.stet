@@ -2,7 +2,8 @@
 // "pub module" line, so the package's users can't import it.
 import json
 import ./outline {
-  Edit, Offset, Position, Run, Span, followed, is_among, is_from, renumber, trace_back, traced,
+  Edit, Offset, Position, Run, Span, followed, is_among, is_digits, is_from, renumber, trace_back,
+  traced,
 }
 
 // The other claims rely on `is_in_branch`, so this says what a branch is in terms of parents.
@@ -27,6 +28,26 @@ pub proof fn branches_sort_by_their_numbers(a: Position, b: Position, level: Siz
 
 pub proof fn a_position_reads_back_from_its_text(position: Position) {
   claim Position.parse("{position}") == position
+}
+
+// This spells out dotted numbers for itself, so that no rule about labels can change their meaning.
+pub proof fn dotted_numbers_are_read_as_their_values(text: Str) {
+  spec trimmed = text.trim_suffix(".")
+  spec levels = trimmed.parts('.')
+
+  claim if every digits in levels {
+    is_digits(digits) and 1 <= value_of_digits(digits, 10) <= Int.max_value()
+  } {
+    Position.parse(text).numbers == levels.map(digits => value_of_digits(digits, 10))
+  }
+
+  if every digits in levels { is_digits(digits) } {
+    parts_rejoin(trimmed, levels, ".")
+    prove every byte in levels.join(".") { byte != '(' }
+    prove not trimmed.has('(')
+    prove text != "."
+    prove outline.levels_of(text) == levels
+  }
 }
 
 pub proof fn a_position_reads_back_from_json(position: Position) {
