@@ -13,12 +13,22 @@ const numerals: List<Text> = [
 // The position's text in legal style, such as "3.2(a)(iv)". At the third level, 9, 22 and 24 are
 // written in digits, since (i), (v) and (x) would be read back as 1, 5 and 10.
 pub fn Position.legal_text(self) -> Text {
+  claim result == legal(@numbers)
+  claim Position.parse(result) == self by { legal_reads_back(@numbers) }
+
   var text = "{Position { numbers: @numbers.first_items(2) }}"
-  for index in 2..@depth() { text.add("({label_for(@numbers[index], index + 1)})") }
+  for index in 2..@depth() {
+    invariant text == legal(@numbers[..min(index, @depth())])
+
+    text.add("({label_for(@numbers[index], index + 1)})")
+  }
+
   text
 }
 
 fn label_for(number: Number, level: Int) -> Text {
+  claim result == legal_label(number, level) by { numerals_are_roman() }
+
   if level == 3 and number <= 26 {
     letter = Char('a' + u8(number - 1))
     if letter is not ('i' | 'v' | 'x') { return "{letter}" }
@@ -43,6 +53,21 @@ fn parse_label(text: Str, level: Int) -> Number fails ParseError {
   if numerals.find_where(numeral => numeral == label) is some(index) { return index + 1 }
   if label.size == 1 and label[0] is 'a'..='z' { return Int(label[0] - 'a') + 1 }
   parse_number(label, level)
+}
+
+// A position's text in legal style.
+pub spec fn legal(numbers: [Number]) -> [u8] {
+  level = numbers.size
+  if level <= 2 { return dotted(numbers) }
+  legal(numbers[..level - 1]) + "(" + legal_label(numbers[level - 1], level) + ")"
+}
+
+pub spec fn legal_label(number: Number, level: Int) -> [u8] {
+  if level == 3 and number <= 26 and number is not (9 | 22 | 24) {
+    return ["abcdefghijklmnopqrstuvwxyz"[number - 1]]
+  }
+
+  if level == 4 and number <= 39 { roman(number) } else { decimal(number) }
 }
 
 // What's between a level's brackets, or none if it isn't in brackets.

@@ -30,6 +30,10 @@ pub proof fn a_position_reads_back_from_its_text(position: Position) {
   claim Position.parse("{position}") == position
 }
 
+pub proof fn a_position_reads_back_from_its_legal_text(position: Position) {
+  claim Position.parse(position.legal_text()) == position
+}
+
 // This spells out dotted numbers for itself, so that no rule about labels can change their meaning.
 pub proof fn dotted_numbers_are_read_as_their_values(text: Str) {
   spec trimmed = text.trim_suffix(".")

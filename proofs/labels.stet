@@ -1,4 +1,4 @@
-// Why labels are read as their values.
+// Why labels are read as their values, and a position reads back from its legal text.
 
 part of outline
 
@@ -14,4 +14,80 @@ proof fn a_bracketed_level_has_its_labels_value(label: [u8]) {
 
   prove ("(" + label + ")")[0] == '('
   prove label_in("(" + label + ")") == some(label)
+}
+
+proof fn a_numeral_begins_with_i_v_or_x(number: Number) {
+  claim roman(number).size > 0 and roman(number)[0] is 'i' | 'v' | 'x'
+}
+
+proof fn numerals_differ(a: Int, b: Int) {
+  require 1 <= a <= 39, 1 <= b <= 39, a != b
+
+  claim roman(a) != roman(b)
+
+  numerals_are_roman()
+  prove numerals[a - 1] != numerals[b - 1] by { cases a }
+}
+
+proof fn label_reads_back(number: Number, level: Int) {
+  spec label = legal_label(number, level)
+
+  claim value_of_label(label) == number
+  claim not label.has('(')
+
+  if level == 4 and number <= 39 {
+    prove every other in 1..40 {
+      if other != number { roman(other) != label }
+    } by {
+      numerals_differ(other, number)
+    }
+
+    prove range_list(1, 40)[number - 1] == number
+    prove not label.has('(') by { cases number }
+  } else {
+    number_is_spelled_back(number)
+    prove label.size > 0 and label[0] is not ('i' | 'v' | 'x')
+    prove every other in 1..40 { roman(other) != label } by {
+      a_numeral_begins_with_i_v_or_x(other)
+    }
+  }
+}
+
+proof fn a_label_adds_a_level(text: [u8], label: [u8]) {
+  require not text.ends_with("."), not label.has('(')
+
+  claim levels_of(text + "(" + label + ")") == levels_of(text) + ["(" + label + ")"]
+
+  closed = label + ")"
+  longer = text + "(" + label + ")"
+  prove longer != "." and not longer.ends_with(".")
+  parts_one(closed, '(')
+  (before_bracket, after_bracket) = text.cut('(')
+  if after_bracket is some(labels) {
+    prove longer == before_bracket + ['('] + (labels + ['('] + closed)
+    cut_join(before_bracket, '(', labels + ['('] + closed)
+    parts_join(labels, '(', closed)
+  } else {
+    prove longer == text + ['('] + closed
+    cut_join(text, '(', closed)
+  }
+}
+
+proof fn legal_reads_back(numbers: [Number]) {
+  spec levels = levels_of(legal(numbers))
+
+  claim numbers.is_empty() or not legal(numbers).ends_with(".")
+  claim levels.size == numbers.size
+  claim every i, level in levels { value_of_level(level) == numbers.get(i) }
+
+  if numbers.size <= 2 {
+    dotted_reads_back(numbers)
+  } else {
+    (parent, number) = (numbers[..numbers.size - 1], numbers[numbers.size - 1])
+    label = legal_label(number, numbers.size)
+    legal_reads_back(parent)
+    label_reads_back(number, numbers.size)
+    a_label_adds_a_level(legal(parent), label)
+    a_bracketed_level_has_its_labels_value(label)
+  }
 }
