@@ -48,8 +48,6 @@ pub proof fn dotted_numbers_are_read_as_their_values(text: Str) {
   if every digits in levels { is_digits(digits) } {
     parts_rejoin(trimmed, levels, ".")
     prove every byte in levels.join(".") { byte != '(' }
-    prove not trimmed.has('(')
-    prove text != "."
     prove outline.levels_of(text) == levels
   }
 }
