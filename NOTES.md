@@ -49,7 +49,7 @@
 
 ### Legal style
 - Levels after the second are written as bracketed labels: a letter at the third, a roman numeral up
-  to xxxix at the fourth, and otherwise digits. The letters i, v and x aren't written (question 1).
+  to xxxix at the fourth, and otherwise digits. Digits stand in for the letters i, v and x.
 - Any kind of label is read at any level after the first. A lone i, v or x is a numeral, and a lone
   c, d, l or m is a letter.
 - A label's level runs up to the next opening bracket, so whatever follows its closing bracket makes

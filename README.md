@@ -31,10 +31,37 @@ keys of a Map, and are strings in JSON.
 
 | Call | What it does |
 |-|-|
-| `Position.parse(text)` | Reads a position, or fails with a `ParseError` that names the bad level. |
+| `Position.parse(text)` | Reads a position, dotted or in [legal style](#legal-style), or fails with a `ParseError` that names the bad level. |
+| `legal_text()` | Writes it in legal style. |
 | `Position { numbers: [3, 2] }`, `Position.root()` | Makes one without text. |
 | `depth()`, `parent()`, `child(number)` | Gives its level, or the position above or below it. |
 | `is_in_branch(top)` | Says whether it's `top` or a descendant of `top`. |
+
+## Legal style
+Contracts cite their lower levels as 3.2(a)(iv). That's the same position as 3.2.1.4, so it compares,
+sorts and renumbers the same. `Position.parse` and JSON read both styles. Only `legal_text()` writes
+this one, and JSON and everything else write dotted numbers.
+
+```stet
+import docs/outline { Position }
+
+fn main() {
+  Console.print("{Position.parse("3.2(a)(iv)")}")  // 3.2.1.4
+  Console.print(Position.parse("12.10.2.9.3").legal_text())  // 12.10(b)(ix)(3)
+}
+```
+
+`legal_text()` writes the root and the first two levels as usual, and each deeper one as a label in
+brackets. That's a letter from a to z at the third level, and a roman numeral from i to xxxix at the
+fourth. A larger number, or a deeper level, has its digits.
+
+Parsing takes any number of labels after one or more dotted numbers, with one trailing dot at most.
+At any level, a label is a roman numeral from i to xxxix in its usual spelling, any other single
+letter, or digits. Letters are lowercase ASCII, and no dotted number may follow a label.
+
+**(i), (v) and (x) are always read as 1, 5 and 10,** even if a contract means its 3.2(i) to follow
+3.2(h). So `legal_text()` doesn't use those three as letters. It writes 3.2.9, 3.2.22 and 3.2.24 as
+3.2(9), 3.2(22) and 3.2(24), which read back as the same positions.
 
 ## Offsets
 An `Offset { up, along, down }` goes up some levels, along some siblings (back, if that's negative)
@@ -142,10 +169,11 @@ library. The laws that relate several calls are in proved.stet.
 
 **Positions**
 - Positions sort in reading order, with a parent ahead of its descendants.
-- Parsing accepts exactly `.` and dotted numbers from 1 to the largest Int, which may have leading
-  zeros and one trailing dot. It returns those numbers. A refusal has the first bad level and what's
-  wrong with it.
+- Parsing accepts exactly `.` and dotted numbers followed by any labels, with one trailing dot at
+  most. Each level is from 1 to the largest Int, and digits may have leading zeros. It returns those
+  numbers. A refusal has the first bad level and what's wrong with it.
 - A position prints as its dotted numbers, and reads back from that text and from its JSON.
+- Its legal text has the labels that are described above, and reads back as the same position.
 
 **Offsets**
 - Adding the difference of two positions to the first gives exactly the second, and no offset gets
@@ -200,8 +228,8 @@ number is below 1 or `up` is negative.
 - That a span which an edit pushes right up to the largest Int is still accepted.
 - That JSON accepts and refuses the same strings as `parse` and refuses numbers, and that positions
   work as a Map's keys.
-- Large inputs: a depth of 100,000 for offsets and text, 1,000 for runs, 50,000 references to rebase,
-  and 10,000 to renumber through 1,000 edits.
+- Large inputs: a depth of 100,000 for offsets and both styles of text, 1,000 for runs, 50,000
+  references to rebase, and 10,000 to renumber through 1,000 edits.
 - That work grows about in step with the input, even if it mixes deep positions with many short ones.
   test/growth.sh counts it. The exceptions are `runs()` and renumbering, which grows in step with the
   references and with the edits. Nothing is proved about time or memory.

@@ -1,5 +1,5 @@
 // An editor's work on a contract: following a cross-reference, moving a clause, describing the
-// passages that two reviewers marked, and mending references after a redraft.
+// passages that two reviewers marked, mending references after a redraft, and relettering clauses.
 import outline { Edit, Offset, Position, Span }
 
 fn follow_a_reference() {
@@ -40,9 +40,20 @@ fn redraft() {
   Console.print("The passage {passage.runs()} is now {runs}")
 }
 
+fn reletter() {
+  edits = [Edit.insert(Position.parse("3.2(b)"))]
+  references = ["3.2(b)(iii)", "3.2(z)"].map(text => Position.parse(text))
+  for i, fate in outline.renumber(references, edits) {
+    if fate is :now_at(position) {
+      Console.print("After a new 3.2(b), {references[i].legal_text()} is {position.legal_text()}")
+    }
+  }
+}
+
 fn main() {
   follow_a_reference()
   move_a_clause()
   compare_reviews()
   redraft()
+  reletter()
 }

@@ -14,5 +14,7 @@ test "the demo prints what it works out" {
     "In all, they marked [1.2.3-, 1.3-, 2-3, 4 (heading), 4.1-4.2]",
     "After the redraft, [1.4, 3.2.1, 3.3, 5.1] are [deleted by edit 2, 4.1, 2.2, 5.1]",
     "The passage [3.1-3.4] is now [2.1-2.3, 4]",
+    "After a new 3.2(b), 3.2(b)(iii) is 3.2(c)(iii)",
+    "After a new 3.2(b), 3.2(z) is 3.2(27)",
   ]
 }
