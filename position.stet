@@ -100,11 +100,14 @@ fn parse_number(digits: Str, level: Int) -> Number fails ParseError {
     }
   }
 
-  if digits.is_empty() or not digits.bytes.all(byte => byte.is_digit()) {
-    fail :not_a_number(level)
+  value = digits.parse_digits(10) else {
+    if digits.is_empty() or not digits.bytes.all(byte => byte.is_digit()) {
+      fail :not_a_number(level)
+    }
+
+    fail :too_large(level)
   }
 
-  value = digits.to_int() else fail :too_large(level)
   Number.of(value) else fail :zero(level)
 }
 
