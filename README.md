@@ -160,8 +160,9 @@ largest Int.** An open-ended run names no last sibling, so `3.4-` just becomes `
 that ends at the largest Int is open-ended, here as everywhere.
 
 The time is about the number of references, or of stretches, times the number of edits. With 1,000
-edits, 10,000 references take under a tenth of a second, and 10,000 spans a second or two. A span's
-ends are copied at each edit, so its time grows with their depth too.
+edits, 10,000 references take under a tenth of a second, and 10,000 spans a second or two if they stay
+whole. If moves split each into dozens of stretches, they take about a minute. A span's ends are copied
+at each edit, so its time grows with their depth too.
 
 ## What's proved
 These hold for all inputs, short of running out of memory, and rely on the claims of Stet's standard
@@ -169,11 +170,16 @@ library. The laws that relate several calls are in proved.stet.
 
 **Positions**
 - Positions sort in reading order, with a parent ahead of its descendants.
-- Parsing accepts exactly `.` and dotted numbers followed by any labels, with one trailing dot at
-  most. Each level is from 1 to the largest Int, and digits may have leading zeros. It returns those
-  numbers. A refusal has the first bad level and what's wrong with it.
+- Parsing accepts `.` for the root, and dotted numbers followed by any labels. Each level has to be
+  from 1 to the largest Int. Leading zeros and one trailing dot are allowed, and nothing else is.
+- Parsing returns the number that each level spells. A refusal names the first bad level and what's
+  wrong with it.
 - A position prints as its dotted numbers, and reads back from that text and from its JSON.
 - Its legal text has the labels that are described above, and reads back as the same position.
+
+These rules, and those below, are about a position's numbers, and not a contract's own labels. A
+lettered 3.2(i) is read as 3.2.1, so it's renumbered or deleted as if it were 3.2(a). Nor is a label's
+kind kept, so `4(b)(i)` is written back as `4.2(a)`.
 
 **Offsets**
 - Adding the difference of two positions to the first gives exactly the second, and no offset gets
@@ -182,11 +188,12 @@ library. The laws that relate several calls are in proved.stet.
   before the first sibling or pass the largest Int, each with its own `OffsetError`.
 - If two offsets can be taken in turn, their chain ends at the same position. If the first can be
   taken and the second can't, the chain is refused for the same reason.
-- If the first can't be taken, the chain is refused too, with one exception. A chain is only the net
-  move, so it may hide a bad move along if the second offset comes back to that level or above it.
+- If the first can't be taken, the chain is refused too, with one exception. The first's bad move along
+  may go unnoticed if the second comes back to that level or above it. So "along -5" and then
+  "along 5" is allowed at the first sibling.
 - Three offsets chain to the same one however they're grouped, unless a grouping is refused.
-- Subtracting an offset finds one that completes the chain, whenever there is one, and no other does
-  so by climbing less.
+- `whole.minus(first)` finds an offset that makes `whole` when it follows `first`, whenever there is
+  one. No other does so by climbing less.
 - Rebasing keeps every reference and its path below the parent, and so keeps their order and the
   offsets between them. It's refused exactly when a reference is outside the branch, and the refusal
   holds the first such one. A rebased span has exactly the rebased positions.
@@ -197,29 +204,28 @@ library. The laws that relate several calls are in proved.stet.
   left unjoined if some position lies between them.
 - A span's runs have exactly its positions, in order and with no overlap, and no list of runs with
   those positions is shorter. A heading only stands alone if the span ends inside its branch.
-- A run's printed text names exactly the positions that the run contains. What a text names is
-  defined by `run_text_names` in runs.stet, which follows the table above.
+- A run's printed text, read as in the table above, names exactly the positions in the run.
 
 **Edits**
 - An edit is refused exactly for the reasons above, each with its own `EditError`.
 - An insert, a delete and a move each send every item where the table above says. Only a delete's own
   items are reported deleted, and only an insert's are reported new.
-- A list of edits gives the same answers as its edits taken one at a time, in the order given. It's
-  refused exactly when a number would pass the largest Int, naming the first such reference and its
-  edit.
+- A list of edits gives each reference the same answer as its edits taken one at a time. The call is
+  refused exactly when a number would pass the largest Int, and names the first such reference and
+  its edit.
 - Different references never collide, and tracing one back gives exactly the original. Renumbering
   undoes tracing back too.
-- A renumbered span has each surviving item exactly if it had it before or the item landed inside it,
-  and each new item exactly if that landed inside it. Nothing is left if one edit deletes all of it.
-- Its stretches are in reading order with gaps between them, and have the same positions as when the
-  edits are taken one at a time.
-- An open-ended run stays open-ended, from any of its siblings that isn't itself deleted or moved.
+- After an edit, a span has its own surviving items and those that landed inside it, and no other
+  item. Nothing is left if one edit deletes all of it.
+- A list of edits does that to each stretch, one edit at a time. The stretches are in reading order,
+  with gaps between them.
+- An open-ended run stays open-ended, apart from any of its siblings that are deleted or moved.
 - A span is refused if an edit pushes a stretch's first or last item past the largest Int. It's never
   refused unless a stretch's start or end has a number within that edit's count of the largest Int.
 
-Every call finishes, and none panics. None of these rules depends on a check at run time. But a
-`Number` or an `up` that your own code works out is checked as it runs, and it panics there if the
-number is below 1 or `up` is negative.
+Every call finishes, and none panics. None of these rules depends on a check at run time. But your own
+code panics if it gives a position or a path a number below 1, or gives an offset an `up` that's
+negative or over 2^56.
 
 ## What's only tested
 - The words of each refusal, which are compared in full.
