@@ -48,3 +48,51 @@ These follow the tickets or NOTES.md, but could hurt a user. The worst is first.
    with "along 5" it's "stay". The owner has already settled this.
 6. **`runs()` of a very deep span can use up memory.** The span from 2.2.2… through 3.3.3…, each with
    10,000 levels, took 1.3 GB. The owner has already settled that callers limit depth.
+
+## 2027-01-08, a second review, at 59b122f
+**No bug found.**
+
+### What was tried
+This looked where the review above didn't, again from a separate program that imports the package.
+- Spans through lists of edits matched a draft whose lines carry their own marks, and the same edits
+  taken one at a time, on 20,000 random lists of up to 15 edits.
+- Four million chains of two offsets matched a model that takes each step, with numbers near 1 and
+  near the limits of an Int. Subtracting the first offset always found one that completes the chain.
+- Every pair of 231 spans with such numbers was joined and intersected, and each span was rebased and
+  rewritten as runs. No position was gained or lost.
+- CSV reads positions in both styles, keeps 3.10 apart from 3.1, and refuses bad cells.
+- Positions read back from Stet's binary format, in lists, Maps and Sets, up to a depth of 100,000.
+  A saved record was refused wherever it was cut short, and no change to one byte caused a panic.
+- JavaScript and WebAssembly builds gave the native answers on 100 pairs of texts, with numbers either
+  side of 2^53 and of the largest Int.
+- A caller can't build a `Span`, `Run` or `Edit` from its fields, or change a span's start.
+- Sorting, hashing, joining and rebasing a million positions each took under a second, whether they
+  were in order, reversed or nearly all ties.
+
+YAML, TOML, CBOR and MessagePack weren't tried, since this copy of Stet leaves them out. Nor was SQL.
+
+### For the owner to decide
+These are besides the six above, and the worst is first. The first three follow the ticket on
+renumbering, but could hurt a user.
+
+1. **Undoing a move doesn't restore a span.** Take the span 3.2 through 3.4, move 7 in front of 3.3,
+   and then move 3.3 back in front of 7. Every clause is where it began, but the span is now `3.2-3.4`
+   and `7`. Indenting 3.5 to 3.4.1 and then moving it back likewise leaves `3.2-3.5`. So an editor that
+   records an undo as another edit widens citations with no warning.
+2. **A span depends on how a change is described.** Each row gives the same outline both ways, and
+   shows what becomes of the span 3.2 through 3.4:
+
+   | Change | One way | Another way |
+   |-|-|-|
+   | Swap 3.4 and 3.5 | Move 3.5 in front of 3.4: `3.2-3.5` | Move 3.4 in front of 3.6: `3.2-3.3` and `3.5` |
+   | Replace 3.2 | Delete it, and insert at 3.2: `3.3-3.4` | Insert at 3.3, and delete 3.2: `3.2-3.4` |
+
+3. **A span can outlive all of its real clauses.** Say that 3 ends at 3.3, and take the span 3.2
+   through 4.1. Delete 4, and then two items from 3.2. All of the cited text is gone, but the answer is
+   `3.2-`, since the package can't know that there was no 3.4. README.md promises "an empty list if all
+   of it was deleted", so an editor that tests for that misses this dead citation.
+4. **A caller with `must not panic` can't be released if it uses `runs()`, `renumber`, `trace_back` or
+   `renumbered`.** Stet rejects it for unproved guards in the package, such as those at runs.stet:75
+   and block.stet:57, though README.md says that no call panics. `Span.branch(position).runs()` on a
+   parsed position is enough. No panic was seen, `stet prove deps` passes, and the caller is released
+   if it says `must only panic explicitly`. This may be a limit of the toolchain.
