@@ -1,6 +1,6 @@
 import json
-import outline { Position, renumber }
-import ./helpers { alphabet, at, insert, max_number, roman_numeral, through }
+import outline { Edit, Position, renumber }
+import ./helpers { alphabet, at, delete, insert, max_number, roman_numeral, through }
 
 test "labels are read after one or more dotted numbers" {
   expect at("3.2(a)(iv)").numbers == [3, 2, 1, 4]
@@ -10,9 +10,36 @@ test "labels are read after one or more dotted numbers" {
   expect at("3({max_number})").numbers == [3, max_number]
 }
 
-test "a lone i, v or x is a numeral at any level, and c, d, l and m are letters" {
+fn in_dotted_style(text: Str) -> Text { "{at(text)}" }
+
+test in_dotted_style {
+  "3.2(i)"     => "3.2.9"
+  "3.2(v)"     => "3.2.22"
+  "3.2(x)"     => "3.2.24"
+  "4(i)"       => "4.9"
+  "3.2.1(i)"   => "3.2.1.9"
+  "3.2(i)(i)"  => "3.2.9.1"
+  "4(b)(i)"    => "4.2.1"
+  "3.2(27)(v)" => "3.2.27.5"
+  "3.2(ii)"    => "3.2.2"
+  "3.2(ix)"    => "3.2.9"
+  "3.2(9)"     => "3.2.9"
+}
+
+test "JSON reads a first label of i as a letter too" {
+  expect json.decode<Position>(`"3.2(i)"`) == at("3.2.9")
+}
+
+test "a lone i, v or x is a numeral in any label after the first" {
+  parent = each("3(a)", "3.2(h)", "3.2(1)", "3.2(a)(ii)")
+  for (label, number) in [("i", 1), ("v", 5), ("x", 10)] {
+    expect at("{parent}({label})") == at(parent).child(number)
+  }
+}
+
+test "a lone c, d, l or m is a letter in any label" {
   parent = each("3", "3.2", "3.2(h)", "3.2(a)(ii)")
-  for (label, number) in [("i", 1), ("v", 5), ("x", 10), ("c", 3), ("d", 4), ("l", 12), ("m", 13)] {
+  for (label, number) in [("c", 3), ("d", 4), ("l", 12), ("m", 13)] {
     expect at("{parent}({label})") == at(parent).child(number)
   }
 }
@@ -64,12 +91,11 @@ test in_legal_style {
   "3.2.26.39"   => "3.2(z)(xxxix)"
   "3.2.27.40"   => "3.2(27)(40)"
   "3.2.27.2"    => "3.2(27)(ii)"
-}
-
-test "a letter that would be read as a numeral is written in digits" {
-  expect in_legal_style("3.2.9") == "3.2(9)"
-  expect in_legal_style("3.2.22.5") == "3.2(22)(v)"
-  expect in_legal_style("3.2.24.24") == "3.2(24)(xxiv)"
+  "3.2.9"       => "3.2(i)"
+  "3.2.22.5"    => "3.2(v)(v)"
+  "3.2.24.10"   => "3.2(x)(x)"
+  "3.2.24.24"   => "3.2(x)(xxiv)"
+  "4.9"         => "4.9"
 }
 
 test "every other letter, and every numeral, is written at its own level" {
@@ -96,11 +122,27 @@ test "a drawn position reads back from its legal text" (position: Position) {
   expect at(position.legal_text()) == position
 }
 
-test "references in legal style are renumbered" {
-  references = ["3.2(a)", "3.2(b)(iii)", "3.2(z)"].map(text => at(text))
-  texts = renumber(references, [insert("3.2(b)")]).map(fate => {
+fn relettered(references: [Str], change: Edit) -> List<Text> {
+  renumber(references.map(text => at(text)), [change]).map(fate => {
     if fate is :now_at(position) { position.legal_text() } else { "{fate}" }
   })
+}
 
-  expect texts == ["3.2(a)", "3.2(c)(iii)", "3.2(27)"]
+test "references in legal style are renumbered" {
+  expect relettered(["3.2(a)", "3.2(b)(iii)", "3.2(z)"], insert("3.2(b)"))
+    == ["3.2(a)", "3.2(c)(iii)", "3.2(27)"]
+}
+
+test "the clause after (h) is deleted and relettered like any other" {
+  expect relettered(["3.2(a)", "3.2(i)", "3.2(j)"], delete("3.2(i)"))
+    == ["3.2(a)", "deleted by edit 1", "3.2(i)"]
+
+  expect relettered(["3.2(h)", "3.2(i)", "3.2(j)"], insert("3.2(a)"))
+    == ["3.2(i)", "3.2(j)", "3.2(k)"]
+}
+
+test "a span may end at the clause after (h)" {
+  expect "{through("3.2(a)", "3.2(i)").runs()}" == "[3.2.1-3.2.9]"
+  expect "{through("3.2(g)", "3.2(i)").runs()}" == "[3.2.7-3.2.9]"
+  expect "{through("4(a)", "4(i)").runs()}" == "[4.1-4.9]"
 }
