@@ -2,8 +2,8 @@
 // "pub module" line, so the package's users can't import it.
 import json
 import ./outline {
-  Edit, Offset, Position, Run, Span, followed, is_among, is_digits, is_from, renumber, trace_back,
-  traced,
+  Edit, Offset, Position, Run, Span, dotted, followed, is_among, is_digits, is_from, renumber,
+  trace_back, traced,
 }
 
 // The other claims rely on `is_in_branch`, so this says what a branch is in terms of parents.
@@ -50,6 +50,21 @@ pub proof fn dotted_numbers_are_read_as_their_values(text: Str) {
     prove every byte in levels.join(".") { byte != '(' }
     prove outline.levels_of(text) == levels
   }
+}
+
+// A clause's children may be lettered from (a) to (z), and no letter is taken for another's clause.
+pub proof fn a_lettered_list_is_read_in_order(text: Str, parent: Position, letter: u8) {
+  require parent.depth() > 0, letter is 'a'..='z'
+  require text == dotted(parent.numbers) + "(" + [letter] + ")"
+
+  claim Position.parse(text) == parent.child(Int(letter - 'a') + 1)
+}
+
+pub proof fn the_third_level_is_lettered_in_order(parent: Position, letter: u8) {
+  require parent.depth() == 2, letter is 'a'..='z'
+
+  claim parent.child(Int(letter - 'a') + 1).legal_text()
+    == dotted(parent.numbers) + "(" + [letter] + ")"
 }
 
 pub proof fn a_position_reads_back_from_json(position: Position) {

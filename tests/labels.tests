@@ -1,5 +1,5 @@
 import json
-import outline { Edit, Position, renumber }
+import outline { Edit, Number, Position, renumber }
 import ./helpers { alphabet, at, delete, insert, max_number, roman_numeral, through }
 
 test "labels are read after one or more dotted numbers" {
@@ -24,6 +24,13 @@ test in_dotted_style {
   "3.2(ii)"    => "3.2.2"
   "3.2(ix)"    => "3.2.9"
   "3.2(9)"     => "3.2.9"
+}
+
+test "a lettered list is read in order under any dotted numbers" (top: Position, number: Number) {
+  parent = top.child(number)
+  for index, letter in alphabet.char_list() {
+    expect at("{parent}({letter})") == parent.child(index + 1)
+  }
 }
 
 test "JSON reads a first label of i as a letter too" {
@@ -98,9 +105,8 @@ test in_legal_style {
   "4.9"         => "4.9"
 }
 
-test "every other letter, and every numeral, is written at its own level" {
+test "every letter and numeral is written at its own level" {
   for index, letter in alphabet.char_list() {
-    if letter is 'i' | 'v' | 'x' { continue }
     expect in_legal_style("3.2.{index + 1}") == "3.2({letter})"
   }
 

@@ -19,7 +19,9 @@ fn read_by_the_rules(text: Str) -> Reading {
 
   // Labels are turned into dotted numbers, as an editor would by hand. Each is ended by a dot.
   var dotted = "{pieces[0]}."
-  for label in pieces[1..] { dotted.add("{digits_of_label(label)}.") }
+  for index, label in pieces[1..] {
+    dotted.add("{digits_of_label(label, is_first: index == 0)}.")
+  }
 
   var numbers = List<Number>(), value: Int? = 0, has_digits = false
   for char in dotted.chars {
@@ -42,9 +44,15 @@ fn read_by_the_rules(text: Str) -> Reading {
 }
 
 // A malformed label has no digits, and so is refused as an empty level is.
-fn digits_of_label(bracketed: Str) -> Text {
+fn digits_of_label(bracketed: Str, is_first: Bool) -> Text {
   label = bracketed[1..].strip_suffix(")") else return ""
   if label.chars.all(char => char is '0'..='9') { return label }
+  if is_first {
+    for (letter, number) in [("i", "9"), ("v", "22"), ("x", "24")] {
+      if label == letter { return number }
+    }
+  }
+
   for number in 1..=39 {
     if label == roman_numeral(number) { return "{number}" }
   }
@@ -98,6 +106,7 @@ test "every short mix of brackets, dots, digits and letters is parsed by the rul
 test "every label of up to two letters, or eight of i, v and x, is parsed by the rules" {
   for label in all_texts(alphabet, 2) + all_texts("ivx", 8) {
     expect_the_rules_are_kept("3({label})")
+    expect_the_rules_are_kept("3.2(a)({label})")
   }
 }
 
