@@ -1,12 +1,7 @@
 # Notes
 
 ## Open questions
-1. How should legal style write 9, 22 and 24 at the third level? The ticket asks for (i), (v) and (x),
-   but also has those read as the numerals 1, 5 and 10. So 3.2.9 would read back as 3.2.1, which
-   breaks rule 9. The rule is kept: just those three are written in digits, as in 3.2(9), and reading
-   is as the ticket says. A contract's own 3.2(i), if it follows 3.2(h), is still read as 3.2.1. The
-   other way is to read those three as letters at the third level, which would misread contracts that
-   have numerals there, such as 4(b)(i).
+None.
 
 ## Rules that must always hold
 1. Adding the difference of two positions to the first gives exactly the second.
@@ -26,6 +21,8 @@
 12. A list of edits gives the same positions and stretches as its edits taken one at a time.
 13. A text of dotted numbers alone gives the same position as it did before labels were accepted.
 14. A position is the same in either style: 3.2(b) equals 3.2.2, and sorts and renumbers as it does.
+15. Any text that the package has ever written for a position, such as 3.2(9), still gives it.
+16. After any dotted numbers, the labels (a) to (z) are children 1 to 26.
 
 ## Other rules
 - A span holds a heading that it passes, so 2 through 3.1 has item 3 itself, but not 3.2.
@@ -49,9 +46,8 @@
 
 ### Legal style
 - Levels after the second are written as bracketed labels: a letter at the third, a roman numeral up
-  to xxxix at the fourth, and otherwise digits. Digits stand in for the letters i, v and x.
-- Any kind of label is read at any level after the first. A lone i, v or x is a numeral, and a lone
-  c, d, l or m is a letter.
+  to xxxix at the fourth, and otherwise digits.
+- Any kind of label is read at any level after the first. A lone c, d, l or m is always a letter.
 - A label's level runs up to the next opening bracket, so whatever follows its closing bracket makes
   that level malformed. Level 3 of "3.2(a).1", "3.2(0)x" and "3.2(0" isn't a number.
 

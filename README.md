@@ -56,12 +56,16 @@ brackets. That's a letter from a to z at the third level, and a roman numeral fr
 fourth. A larger number, or a deeper level, has its digits.
 
 Parsing takes any number of labels after one or more dotted numbers, with one trailing dot at most.
-At any level, a label is a roman numeral from i to xxxix in its usual spelling, any other single
+At any level, a label is a roman numeral from i to xxxix in its usual spelling, a single
 letter, or digits. Letters are lowercase ASCII, and no dotted number may follow a label.
 
-**(i), (v) and (x) are always read as 1, 5 and 10,** even if a contract means its 3.2(i) to follow
-3.2(h). So `legal_text()` doesn't use those three as letters. It writes 3.2.9, 3.2.22 and 3.2.24 as
-3.2(9), 3.2(22) and 3.2(24), which read back as the same positions.
+**A lone (i), (v) or (x) is a letter in a text's first label, and a numeral in any later one,** however
+many dotted numbers come first. So 3.2(i) is 3.2.9, 4(i) is 4.9, and 3.2(i)(i) is 3.2.9.1. The text
+can't say which a contract means, so pass digits wherever yours differs from that rule:
+- If its first labels are numerals, its 3.2(i) is read as 3.2.9, after its 3.2(ii). Pass `3.2(1)`, and
+  likewise `3.2(5)` and `3.2(10)` for its (v) and (x).
+- If a later label means the letter, as in a 4(2)(i) that follows 4(2)(h), it's read as 4.2.1. Pass
+  `4(2)(9)`, and likewise `4(2)(22)` and `4(2)(24)`.
 
 ## Offsets
 An `Offset { up, along, down }` goes up some levels, along some siblings (back, if that's negative)
@@ -174,12 +178,13 @@ library. The laws that relate several calls are in proved.stet.
   from 1 to the largest Int. Leading zeros and one trailing dot are allowed, and nothing else is.
 - Parsing returns the number that each level spells. A refusal names the first bad level and what's
   wrong with it.
+- After any dotted numbers, the labels (a) to (z) are children 1 to 26.
 - A position prints as its dotted numbers, and reads back from that text and from its JSON.
 - Its legal text has the labels that are described above, and reads back as the same position.
 
-These rules, and those below, are about a position's numbers, and not a contract's own labels. A
-lettered 3.2(i) is read as 3.2.1, so it's renumbered or deleted as if it were 3.2(a). Nor is a label's
-kind kept, so `4(b)(i)` is written back as `4.2(a)`.
+These rules, and those below, are about a position's numbers, and not a contract's own labels. If it
+means its (i), (v) or (x) the other way from [the rule above](#legal-style), that's taken for another
+clause. Nor is a label's kind kept, so `4(b)(i)` is written back as `4.2(a)`.
 
 **Offsets**
 - Adding the difference of two positions to the first gives exactly the second, and no offset gets
@@ -231,6 +236,7 @@ negative or over 2^56.
 - The words of each refusal, which are compared in full.
 - The printed text of offsets and spans, which is read back for drawn values.
 - The printed text of a `Fate` and an `Origin`.
+- That 3.2(9), 3.2(22) and 3.2(24), which older versions wrote, give the same positions as they did.
 - That a span which an edit pushes right up to the largest Int is still accepted.
 - That JSON accepts and refuses the same strings as `parse` and refuses numbers, and that positions
   work as a Map's keys.

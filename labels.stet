@@ -10,8 +10,7 @@ const numerals: List<Text> = [
   "xxxi", "xxxii", "xxxiii", "xxxiv", "xxxv", "xxxvi", "xxxvii", "xxxviii", "xxxix",
 ]
 
-// The position's text in legal style, such as "3.2(a)(iv)". At the third level, 9, 22 and 24 are
-// written in digits, since (i), (v) and (x) would be read back as 1, 5 and 10.
+// The position's text in legal style, such as "3.2(a)(iv)".
 pub fn Position.legal_text(self) -> Text {
   claim result == legal(@numbers)
   claim Position.parse(result) == self by { legal_reads_back(@numbers) }
@@ -29,19 +28,15 @@ pub fn Position.legal_text(self) -> Text {
 fn label_for(number: Number, level: Int) -> Text {
   claim result == legal_label(number, level) by { numerals_are_roman() }
 
-  if level == 3 and number <= 26 {
-    letter = Char('a' + u8(number - 1))
-    if letter is not ('i' | 'v' | 'x') { return "{letter}" }
-  }
-
+  if level == 3 and number <= 26 { return "{Char('a' + u8(number - 1))}" }
   if level == 4 and number <= numerals.size { return numerals[number - 1] }
   "{number}"
 }
 
 // Reads what follows an opening bracket, up to the next one, such as "iv)".
-fn parse_label(text: Str, level: Int) -> Number fails ParseError {
+fn parse_label(text: Str, level: Int, is_first: Bool) -> Number fails ParseError {
   claim succeeds == spells_number("(" + text)
-  claim if succeeds { result == value_of_level("(" + text) }
+  claim if succeeds { result == value_in_place("(" + text, is_first) }
   claim if fails refusal { refusal.explains("(" + text, level) }
 
   label = text.strip_suffix(")") else fail :not_a_number(level)
@@ -49,9 +44,12 @@ fn parse_label(text: Str, level: Int) -> Number fails ParseError {
   prove "(" + text == "(" + label + ")"
   proof numerals_are_roman()
 
-  // Numerals come first, since i, v and x are letters too.
+  // A lone i, v or x is a letter in the text's first label, and a numeral in any later one.
+  if label.size == 1 and label[0] is 'a'..='z' and (is_first or label[0] is not ('i' | 'v' | 'x')) {
+    return Int(label[0] - 'a') + 1
+  }
+
   if numerals.find_where(numeral => numeral == label) is some(index) { return index + 1 }
-  if label.size == 1 and label[0] is 'a'..='z' { return Int(label[0] - 'a') + 1 }
   parse_number(label, level)
 }
 
@@ -63,10 +61,7 @@ pub spec fn legal(numbers: [Number]) -> [u8] {
 }
 
 pub spec fn legal_label(number: Number, level: Int) -> [u8] {
-  if level == 3 and number <= 26 and number is not (9 | 22 | 24) {
-    return ["abcdefghijklmnopqrstuvwxyz"[number - 1]]
-  }
-
+  if level == 3 and number <= 26 { return ["abcdefghijklmnopqrstuvwxyz"[number - 1]] }
   if level == 4 and number <= 39 { roman(number) } else { decimal(number) }
 }
 

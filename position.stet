@@ -48,8 +48,9 @@ pub ParseError is Shown {
   }
 }
 
-// Reads a position such as "3.2.1" or "3.2(a)(iv)". A label is a roman numeral up to xxxix, any
-// other lowercase letter, or digits. Documents also write "3.2." and "3.02", which both mean 3.2.
+// Reads a position such as "3.2.1" or "3.2(a)(iv)". A label is a lowercase letter, a roman numeral
+// up to xxxix, or digits. A lone i, v or x is a letter in the first label, and a numeral after it.
+// Documents also write "3.2." and "3.02", which both mean 3.2.
 // The root is ".". An empty text is refused, so that a blank field can't mean the whole outline.
 pub fn Position.parse(text: Str) -> Position fails ParseError {
   spec levels = levels_of(text)
@@ -76,13 +77,14 @@ pub fn Position.parse(text: Str) -> Position fails ParseError {
     numbers.push(parse_number(digits, numbers.size + 1))
   }
 
+  dotted_depth = numbers.size
   if after_bracket is some(labels) {
     for label in labels.split('(') {
       invariant dotted_levels.size <= numbers.size <= levels.size
       invariant _rest.remaining() == labels.parts('(')[numbers.size - dotted_levels.size..]
-      invariant every i, number in numbers { number == value_of_level(levels[i]) }
+      invariant every i, number in numbers { number == value_at(levels, i) }
 
-      numbers.push(parse_label(label, numbers.size + 1))
+      numbers.push(parse_label(label, numbers.size + 1, is_first: numbers.size == dotted_depth))
     }
   }
 
@@ -123,10 +125,26 @@ pub spec fn levels_of(text: [u8]) -> [[u8]] {
 
 // A malformed level counts as 0, which is no item's number.
 pub spec fn numbers_in(text: [u8]) -> [Int] {
-  levels_of(text).map(level => value_of_level(level) else 0)
+  levels = levels_of(text)
+  range_list(0, levels.size).map(i => value_at(levels, i) else 0)
 }
 
-// Returns none if the level is malformed.
+pub spec fn value_at(levels: [[u8]], i: Int) -> Int? {
+  value_in_place(try levels.get(i), levels.get(i - 1) is some(above) and is_digits(above))
+}
+
+// A text's first label is the one that follows a dotted number. There, these three are letters.
+pub spec fn value_in_place(text: [u8], follows_dotted: Bool) -> Int? {
+  if follows_dotted {
+    if text == "(i)" { return 9 }
+    if text == "(v)" { return 22 }
+    if text == "(x)" { return 24 }
+  }
+
+  value_of_level(text)
+}
+
+// Takes i, v and x as numerals, and returns none if the level is malformed.
 pub spec fn value_of_level(text: [u8]) -> Int? {
   if is_digits(text) { value_of_digits(text, 10) } else { value_of_label(try label_in(text)) }
 }

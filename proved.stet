@@ -58,6 +58,8 @@ pub proof fn a_lettered_list_is_read_in_order(text: Str, parent: Position, lette
   require text == dotted(parent.numbers) + "(" + [letter] + ")"
 
   claim Position.parse(text) == parent.child(Int(letter - 'a') + 1)
+
+  outline.a_letter_reads_back(parent.numbers, letter)
 }
 
 pub proof fn the_third_level_is_lettered_in_order(parent: Position, letter: u8) {

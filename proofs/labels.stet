@@ -11,6 +11,20 @@ proof fn a_bracketed_level_has_its_labels_value(label: [u8]) {
   claim value_of_level("(" + label + ")") == value_of_label(label)
 }
 
+internal proof fn a_letter_reads_back(parent: [Number], letter: u8) {
+  require not parent.is_empty(), letter is 'a'..='z'
+
+  spec text = dotted(parent) + "(" + [letter] + ")"
+
+  claim every level in levels_of(text) { spells_number(level) }
+  claim numbers_in(text) == parent + [Int(letter - 'a') + 1]
+
+  dotted_reads_back(parent)
+  a_label_adds_a_level(dotted(parent), [letter])
+  prove legal_label(Int(letter - 'a') + 1, 3) == [letter]
+  label_reads_back(Int(letter - 'a') + 1, 3)
+}
+
 proof fn numerals_differ(a: Int, b: Int) {
   require 1 <= a <= 39, 1 <= b <= 39, a != b
 
@@ -20,9 +34,11 @@ proof fn numerals_differ(a: Int, b: Int) {
 proof fn label_reads_back(number: Number, level: Int) {
   spec label = legal_label(number, level)
 
-  claim value_of_label(label) == number
+  claim value_in_place("(" + label + ")", level == 3) == number
+  claim spells_number("(" + label + ")")
   claim not label.has('(')
 
+  a_bracketed_level_has_its_labels_value(label)
   if level == 4 and number <= 39 {
     prove every other in 1..40 {
       if other != number { roman(other) != label }
@@ -32,7 +48,7 @@ proof fn label_reads_back(number: Number, level: Int) {
 
     prove range_list(1, 40)[number - 1] == number
     prove not label.has('(')
-  } else {
+  } else if level != 3 or number is not (9 | 22 | 24) {
     // Every numeral begins with one of these, so no other label is mistaken for one.
     prove label.size > 0 and label[0] is not ('i' | 'v' | 'x')
   }
@@ -62,7 +78,11 @@ proof fn legal_reads_back(numbers: [Number]) {
 
   claim numbers.is_empty() or not legal(numbers).ends_with(".")
   claim levels.size == numbers.size
-  claim every i, level in levels { value_of_level(level) == numbers.get(i) }
+  claim every i, level in levels {
+    spells_number(level) and value_at(levels, i) == numbers.get(i)
+  }
+
+  claim every i, level in levels { is_digits(level) == (i < 2) }
 
   if numbers.size <= 2 {
     dotted_reads_back(numbers)

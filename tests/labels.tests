@@ -124,6 +124,16 @@ test "every letter and numeral reads back, and so do the numbers just past them"
   }
 }
 
+test "digits for i, v and x, which older versions wrote, still give the same position" {
+  third = each(9, 22, 24)
+  expect at("3.2({third})").numbers == [3, 2, third]
+  for fourth in 1..=41 {
+    label = if fourth <= 39 { roman_numeral(fourth) } else { "{fourth}" }
+    expect at("3.2({third})({label})").numbers == [3, 2, third, fourth]
+    expect at("3.2({third})({label})({third})").numbers == [3, 2, third, fourth, third]
+  }
+}
+
 test "a drawn position reads back from its legal text" (position: Position) {
   expect at(position.legal_text()) == position
 }
