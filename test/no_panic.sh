@@ -22,3 +22,13 @@ release() {
 release branch
 echo 3.2 | out/branch > printed
 printf '%s\n' '[3.2]' '[3.3]' '[inserted by edit 1]' '[3.3 until 3.4]' | diff - printed
+
+# A function or a printed type that's added to the package has to be added to that program too.
+names=$(sed -n 's/^pub fn \([A-Za-z_.]*(\).*/\1/p; s/^pub \([A-Za-z]*\) is Shown.*/\1/p' "$package"/*.stet)
+test -n "$names"
+for name in $names; do
+  grep -qF "$name" "$package/test/callers/every_call.stet" || { echo "$name isn't used"; exit 1; }
+done
+
+release every_call
+echo '3.2(i) 5.1 2' | out/every_call
