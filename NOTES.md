@@ -23,6 +23,7 @@ None.
 14. A position is the same in either style: 3.2(b) equals 3.2.2, and sorts and renumbers as it does.
 15. Any text that the package has ever written for a position, such as 3.2(9), still gives it.
 16. After any dotted numbers, the labels (a) to (z) are children 1 to 26.
+17. A program that must not panic can make every public call, and print what it returns.
 
 ## Other rules
 - A span holds a heading that it passes, so 2 through 3.1 has item 3 itself, but not 3.2.

@@ -230,7 +230,7 @@ clause. Nor is a label's kind kept, so `4(b)(i)` is written back as `4.2(a)`.
 
 Every call finishes, and none panics. None of these rules depends on a check at run time. But your own
 code panics if it gives a position or a path a number below 1, or gives an offset an `up` that's
-negative or over 2^56.
+negative or over 2^56. `Number.of` and `Size.of` return none for those.
 
 ## What's only tested
 - The words of each refusal, which are compared in full.
@@ -238,6 +238,8 @@ negative or over 2^56.
 - The printed text of a `Fate` and an `Origin`.
 - That 3.2(9), 3.2(22) and 3.2(24), which older versions wrote, give the same positions as they did.
 - That a span which an edit pushes right up to the largest Int is still accepted.
+- That a program which says `must not panic` can make every public call, print what it returns, and be
+  released. test/no_panic.sh releases one.
 - That JSON accepts and refuses the same strings as `parse` and refuses numbers, and that positions
   work as a Map's keys.
 - Large inputs: a depth of 100,000 for offsets and both styles of text, 1,000 for runs, 50,000

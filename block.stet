@@ -5,7 +5,7 @@ part of outline
 // Consecutive children of one parent, with their whole branches.
 type Block { parent: Position, first: Number, count: Number }
   // Each of them has a number.
-  claim @first + @count - 1 <= Int.max_value()
+  where first + count - 1 <= Int.max_value()
 
 fn Block.new(first: Position, count: Int) -> Block fails EditError {
   parent = first.parent() else fail :names_root
@@ -51,7 +51,7 @@ fn Block.make_room(self, take position: Position) -> Position? {
 
 // Returns where one of the block's positions is once the block has become `target`.
 fn Block.carry(self, position: Position, target: Block) -> Position {
-  proved require @contains(position) and @count == target.count
+  require @contains(position) and @count == target.count
 
   level = @parent.depth()
   var moved = target.parent.child(position.numbers[level] - @first + target.first)
@@ -74,6 +74,6 @@ spec fn Block.shifted(self, item: [Int], along: Int) -> [Int] {
   if @reaches(item) { item.with_item_at(level, item[level] + along) } else { item }
 }
 
-spec fn are_same_size(source: Block?, target: Block?) -> Bool {
+fn are_same_size(source: Block?, target: Block?) -> Bool {
   source is not some(removed) or target is not some(added) or removed.count == added.count
 }

@@ -12,7 +12,7 @@ pub type Edit {
   before: Position? = none,
 }
   // A move puts in as many items as it takes out.
-  claim are_same_size(@source, @target)
+  where are_same_size(source, target)
   // The target starts where `before` is once the source has closed up, and isn't the source itself.
   claim if @target is some(target) {
     @before is some(before)

@@ -3,6 +3,8 @@
 
 pub module
 
+// A caller's own `must not panic` rejects any guard here that takes a claim to prove. So what a
+// guard relies on goes in a `where` or a plain `require`. test/no_panic.sh checks that.
 must not panic
 must terminate
 

@@ -336,6 +336,19 @@ pub proof fn a_span_gains_only_what_is_inserted_inside_it(
       :inserted_by(_) => span.contains(before) and before != span.start
     }
   }
+
+  prove outline.fits(position.numbers)
+  prove if Edit.insert(before, count) returns change {
+    traced(position.numbers, [change]) is not :too_large(_)
+  }
+
+  prove if Edit.insert(before, count) returns change {
+    change.gives(span, position) == match traced(position.numbers, [change]) {
+      :at(numbers) =>
+        span.start.numbers <= numbers and (span.end is not some(end) or numbers < end.numbers)
+      else => span.contains(before) and before != span.start
+    }
+  }
 }
 
 pub proof fn a_span_loses_only_what_is_deleted(

@@ -119,7 +119,7 @@ type Relocation = at(Position) | gone | too_large
 // Follows a position as `source` is taken out, and then `target` is put in. It takes the position
 // so that a deep one isn't copied for each edit.
 fn relocate(take position: Position, source: Block?, target: Block?) -> Relocation {
-  proved require are_same_size(source, target)
+  require are_same_size(source, target)
   claim match result {
     :at(next) => relocated(position.numbers, source, target) == next.numbers
     :gone => relocated(position.numbers, source, target) is none

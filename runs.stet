@@ -14,7 +14,7 @@ pub type Reach =
 
 pub type Run { pub readonly first: Position, pub readonly reach: Reach }
   // A run never goes backward, and the root has no number to count from.
-  claim if @reach is :through(last) { @first.numbers.last() is some(number) and number <= last }
+  where if reach is :through(last) { first.numbers.last() is some(number) and number <= last }
 
 Run is Equal
 
@@ -137,6 +137,19 @@ pub fn Span.runs(self) -> List<Run> {
     run = longest_run(first, @end)
     prove every earlier in runs { earlier.is_before(run) }
     next = run.span().end
+    prove is_before_end(run.first, next)
+    prove every position: Position {
+      run.contains(position) == (run.first <= position and is_before_end(position, next))
+    }
+
+    prove every position: Position {
+      if position < run.first { is_before_end(position, next) }
+    }
+
+    prove every position: Position {
+      is_before_end(position, next) or @keeps_apart(run.first, position)
+    }
+
     runs.push(run)
   }
 
@@ -152,8 +165,13 @@ fn longest_run(first: Position, end: Position?) -> Run {
 
   limit = end else return Run { first, reach: :open_ended }
   if limit.is_in_branch(first) { return Run { first, reach: :heading_only } }
-  if first.parent() is some(parent) and limit.is_in_branch(parent) {
-    return Run { first, reach: :through(limit.numbers[parent.depth()] - 1) }
+
+  // If the end is in a later sibling's branch, the run stops just short of that sibling.
+  if first.parent() is some(parent)
+      and limit.is_in_branch(parent)
+      and limit.numbers.get(parent.depth()) is some(number)
+      and number > first.numbers[parent.depth()] {
+    return Run { first, reach: :through(number - 1) }
   }
 
   Run { first, reach: :open_ended }

@@ -160,7 +160,7 @@ fn Block.make_room_in(self, take span: Span) -> Span? {
 
 // Returns where the span's part of the block is, if it has any, once the block has become `target`.
 fn Block.carry_part_of(self, span: Span, target: Block) -> Span? {
-  proved require @count == target.count
+  require @count == target.count
   claim every position: Position {
     (result is some(part) and part.contains(position))
       == (target.has(position.numbers)
