@@ -144,6 +144,9 @@ They fail with an `EditError`, which is `:names_root`, `:count_below_one`, `:too
 own items would pass the largest Int, or `:into_itself` for a move to anywhere else among its own
 items or their descendants.
 
+An edit prints as `insert 1 in front of 3.2`, `delete 4 from 3.2`, `move 2 from 3.2 in front of 5` or
+`no change`.
+
 A list's edits are applied in turn, and counted from 1.
 
 | Call | What it does |
@@ -235,7 +238,7 @@ negative or over 2^56. `Number.of` and `Size.of` return none for those.
 ## What's only tested
 - The words of each refusal, which are compared in full.
 - The printed text of offsets and spans, which is read back for drawn values.
-- The printed text of a `Fate` and an `Origin`.
+- The printed text of an `Edit`, a `Fate` and an `Origin`.
 - That 3.2(9), 3.2(22) and 3.2(24), which older versions wrote, give the same positions as they did.
 - That a span which an edit pushes right up to the largest Int is still accepted.
 - That a program which says `must not panic` can make every public call, print what it returns, and be

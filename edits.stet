@@ -20,6 +20,18 @@ pub type Edit {
       and @source != target
   }
 
+pub Edit is Shown {
+  fn text(self) -> Text {
+    place = if @before is some(before) { " in front of {before}" } else { "" }
+    match (@source, @target) {
+      (none, some(added)) => "insert {added.count}{place}"
+      (some(removed), none) => "delete {removed.count} from {removed.start()}"
+      (some(removed), some(_)) => "move {removed.count} from {removed.start()}{place}"
+      (none, none) => "no change"
+    }
+  }
+}
+
 pub type EditError = names_root | count_below_one | too_large | into_itself
 
 pub EditError is Shown {

@@ -1,5 +1,12 @@
 import outline { Edit }
-import ./helpers { at, max_number }
+import ./helpers { at, delete, insert, max_number, move }
+
+test "an edit prints its count, and its positions as they were given" {
+  expect "{insert("3.2")}" == "insert 1 in front of 3.2"
+  expect "{delete("3.2", 4)}" == "delete 4 from 3.2"
+  expect "{move("3.2", "3.7.1", 2)}" == "move 2 from 3.2 in front of 3.7.1"
+  expect "{move("3.2", each("3.2", "3.4"), 2)}" == "no change"
+}
 
 test "an edit that names the root is refused" {
   expect Edit.insert(at(".")) fails :names_root

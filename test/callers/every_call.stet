@@ -50,6 +50,7 @@ fn use_spans(span: Span, other: Span) {
 
 fn use_edits(a: Position, b: Position, count: Int) {
   edits = [Edit.insert(a, count), Edit.move(a, b, count), Edit.delete(b, count)]
+  show("{edits}")
   show("{Span.renumbered(Span.branch(a), edits)}") catch SpanTooLarge(e) { show(e) }
   {
     for fate in renumber([a, b], edits) { show<Fate>(fate) }
