@@ -15,7 +15,7 @@ stet new . tool empty
 stet add ../outline docs/outline
 
 release() {
-  sed 's|^import outline|import docs/outline|' "$package/test/callers/$1.stet" > src/main.stet
+  sed 's|^import outline|import docs/outline|' "$package/callers/$1.stet" > src/main.stet
   stet release --no-tests -o "out/$1"
 }
 
@@ -27,7 +27,7 @@ printf '%s\n' '[3.2]' '[3.3]' '[inserted by edit 1]' '[3.3 until 3.4]' | diff - 
 names=$(sed -n 's/^pub fn \([A-Za-z_.]*(\).*/\1/p; s/^pub \([A-Za-z]*\) is Shown.*/\1/p' "$package"/*.stet)
 test -n "$names"
 for name in $names; do
-  grep -qF "$name" "$package/test/callers/every_call.stet" || { echo "$name isn't used"; exit 1; }
+  grep -qF "$name" "$package/callers/every_call.stet" || { echo "$name isn't used"; exit 1; }
 done
 
 release every_call
