@@ -1,4 +1,4 @@
-// Spans, and edits that split them. main.stet times these, and test/splitting.sh counts their work.
+// Spans, and edits that split them, for main.stet and splitting.stet to time.
 import outline { Edit, Number, Position, Span }
 import random
 
