@@ -30,6 +30,14 @@ fn Block.contains(self, position: Position) -> Bool {
   @sibling_of(position) is some(number) and 0 <= number - @first < @count
 }
 
+// Compares the block's start with the position, without building it.
+fn Block.starts_before(self, position: Position) -> Bool {
+  claim result == (@start() < position)
+
+  number = @sibling_of(position) else return @parent < position
+  number > @first or (number == @first and position.depth() > @parent.depth() + 1)
+}
+
 // Returns where a position outside the block is once the block has been taken out.
 fn Block.close_up(self, take position: Position) -> Position {
   if @sibling_of(position) is some(number) and number - @first >= @count {

@@ -42,7 +42,7 @@ pub fn Span.renumbered(self, edits: [Edit]) -> List<Span> fails SpanTooLarge {
 }
 
 // Treats each stretch as a span of its own, and joins what comes of them.
-fn Edit.apply_to(self, stretches: [Span]) -> List<Span>? {
+fn Edit.apply_to(self, take stretches: List<Span>) -> List<Span>? {
   claim if result is none { stretches.any(stretch => @may_refuse(stretch)) }
   claim if stretches.any(stretch => @must_refuse(stretch)) { result is none }
   claim if result is some(joined) {
@@ -56,41 +56,111 @@ fn Edit.apply_to(self, stretches: [Span]) -> List<Span>? {
     every i in 1..joined.size { joined[i - 1].has_gap_before(joined[i]) }
   }
 
-  var pieces = List<Span>()
-  for stretch in stretches { pieces.append(try @pieces_of(stretch)) }
+  var pieces = List<Span>(), shares = List<Span>()
+  pieces.reserve(stretches.size + 1)
+  spec given = stretches
+  for done, stretch in take stretches {
+    invariant not given[..done].any(each => @must_refuse(each))
+    invariant every position: Position {
+      (pieces.any(piece => piece.contains(position))
+          or shares.any(piece => piece.contains(position)))
+        == given[..done].any(each => @gives(each, position))
+    }
 
-  join_all(pieces)
+    if @source is some(source) and source.overlaps(stretch) {
+      Pieces { rest, share } = try @pieces_of(stretch)
+      if take rest is some(piece) { pieces.push(piece) }
+      if take share is some(piece) { shares.push(piece) }
+    } else {
+      pieces.push(try @shift(stretch))
+    }
+  }
+
+  // The shares all lie in the target, so putting them there nearly always saves a sort.
+  if shares.first() is some(first) {
+    later = pieces.split_off(pieces.partition_point(piece => piece.start < first.start))
+    pieces.append(shares)
+    pieces.append(later)
+  }
+
+  prove every position: Position {
+    pieces.any(piece => piece.contains(position)) == given.any(each => @gives(each, position))
+  }
+
+  if are_apart(pieces) { pieces } else { join_all(pieces) }
 }
 
-// Returns the part of the span that stays behind, and its share of the target, where there are any.
-// The two may overlap. It's none if an end of the span would be too large.
-fn Edit.pieces_of(self, span: Span) -> List<Span>? {
+// Whether the spans are in reading order already, with a gap between each and the next.
+fn are_apart(spans: [Span]) -> Bool {
+  claim result == every i in 1..spans.size { spans[i - 1].has_gap_before(spans[i]) }
+
+  for i in 1..spans.size {
+    if not spans[i - 1].has_gap_before(spans[i]) { return false }
+  }
+
+  true
+}
+
+// Most stretches lose no item to an edit. Such a one stays in one piece, so its ends are renumbered
+// in place. It's none if either would be too large.
+fn Edit.shift(self, take span: Span) -> Span? {
+  proved require @source is not some(source) or not source.overlaps(span)
+  claim if result is none { @may_refuse(span) }
+  claim if @must_refuse(span) { result is none }
+  claim if result is some(shifted) {
+    every position: Position { shifted.contains(position) == @gives(span, position) }
+  }
+
+  spec given = span
+  proof the_rest_is_too_large_if_the_span_is(self, given)
+  rest = if @source is some(source) { source.close_up_in(span) } else { span }
+  prove @rest_of(given) == rest
+  prove every position: Position {
+    @gives(given, position)
+      == if @target is some(target) {
+        target.widens_to(rest, position)
+      } else {
+        rest.contains(position)
+      }
+  } by {
+    a_whole_span_needs_no_share(self, given, rest, position)
+  }
+
+  if @target is some(target) { target.make_room_in(rest) } else { rest }
+}
+
+// The part of a span that stays behind, and its share of the target. The two may overlap.
+type Pieces { rest: Span?, share: Span? }
+
+spec fn holds(piece: Span?, position: Position) -> Bool {
+  piece is some(span) and span.contains(position)
+}
+
+// It's none if an end of the span would be too large.
+fn Edit.pieces_of(self, span: Span) -> Pieces? {
   claim if result is none { @may_refuse(span) }
   claim if @must_refuse(span) { result is none }
   claim if result is some(pieces) {
     every position: Position {
-      pieces.any(piece => piece.contains(position)) == @gives(span, position)
+      (holds(pieces.rest, position) or holds(pieces.share, position)) == @gives(span, position)
     }
   }
 
-  var pieces = List<Span>()
-  if @rest_of(span) is some(rest) {
-    pieces.push(if @target is some(target) { try target.make_room_in(rest) } else { rest })
-  }
+  var rest = @rest_of(span)
+  if @target is some(target) and rest.take() is some(kept) { rest = try target.make_room_in(kept) }
 
   proof the_rest_is_too_large_if_the_span_is(self, span)
   prove every position: Position {
     if @target is some(target) and target.has(position.numbers) {
-      @lands_inside(span) or not pieces.any(piece => piece.contains(position))
+      @lands_inside(span) or not holds(rest, position)
     } else {
-      pieces.any(piece => piece.contains(position)) == @gives(span, position)
+      holds(rest, position) == @gives(span, position)
     }
   } by {
     the_rest_has_the_unmoved_items(self, span, position)
   }
 
-  if @share_of_target(span) is some(share) { pieces.push(share) }
-  pieces
+  Pieces { rest, share: @share_of_target(span) }
 }
 
 fn Edit.rest_of(self, span: Span) -> Span? {
@@ -128,34 +198,45 @@ fn Block.cut_from(self, span: Span) -> Span? {
   Span.of(@close_up(first_left), end)
 }
 
+// Does the same for a span that has none of the block, without copying its ends.
+fn Block.close_up_in(self, take span: Span) -> Span {
+  proved require not @overlaps(span)
+  claim @cut_from(span) == result
+
+  Span { start, end } = take span
+  limit = end else return Span { start: @close_up(start), end: none }
+  Span { start: @close_up(start), end: @close_up(limit) }
+}
+
+fn Block.overlaps(self, span: Span) -> Bool {
+  claim result == (@contains(span.start) or span.contains(@start()))
+
+  if @starts_before(span.start) { return @contains(span.start) }
+  span.end is not some(end) or @starts_before(end)
+}
+
 // Returns the span from its first item to its last once the block has been put in, or none if
 // either is too large.
 fn Block.make_room_in(self, take span: Span) -> Span? {
   claim (result is none) == (@pushes_out(span.start.numbers) or @pushes_out(span.last_item()))
   claim if result is some(wider) {
-    every position: Position {
-      wider.contains(position)
-        == if @has(position.numbers) {
-          span.start < @start() and span.contains(@start())
-        } else {
-          span.surrounds(@shifted(position.numbers, -@count))
-        }
-    }
+    every position: Position { wider.contains(position) == @widens_to(span, position) }
   }
 
   Span { start, end } = take span
   new_start = try @make_room(start)
   limit = end else return Span { start: new_start, end: none }
-  if limit.depth() != @parent.depth() + 1 or @sibling_of(limit) is none {
-    return Span { start: new_start, end: try @make_room(limit) }
+
+  // If the span ends between two of the block's siblings, its end follows the earlier one. The
+  // later one isn't the span's, and may move without it or become too large.
+  if limit.depth() == @parent.depth() + 1 and @sibling_of(limit) is some(number) {
+    if number <= @first { return Span { start: new_start, end: limit } }
+    if number - 1 == Int.max_value() - @count {
+      return Span { start: new_start, end: @parent.after_branch() }
+    }
   }
 
-  // The span ends between two of the block's siblings, so its end follows the earlier one. The
-  // later one isn't the span's, and may move without it or become too large.
-  number = limit.numbers[@parent.depth()]
-  if number <= @first { return Span { start: new_start, end: limit } }
-  last = try @make_room(@parent.child(number - 1))
-  Span { start: new_start, end: last.after_branch() }
+  Span { start: new_start, end: try @make_room(limit) }
 }
 
 // Returns where the span's part of the block is, if it has any, once the block has become `target`.
@@ -198,6 +279,13 @@ pub spec fn Edit.gives(self, span: Span, position: Position) -> Bool {
 
 spec fn Edit.lands_inside(self, span: Span) -> Bool {
   @before is some(before) and span.contains(before) and before != span.start
+}
+
+// Whether the span has this position, which is in the new numbering, once the block has been put
+// in.
+spec fn Block.widens_to(self, span: Span, position: Position) -> Bool {
+  if @has(position.numbers) { return span.start < @start() and span.contains(@start()) }
+  span.surrounds(@shifted(position.numbers, -@count))
 }
 
 // When siblings close up, the last numbers are filled from past the largest Int. An open-ended run

@@ -16,6 +16,26 @@ proof fn the_rest_has_the_unmoved_items(change: Edit, span: Span, position: Posi
   }
 }
 
+// If a span loses nothing to the source, making room in it takes in whatever lands inside it.
+proof fn a_whole_span_needs_no_share(change: Edit, span: Span, rest: Span, position: Position) {
+  require change.source is not some(source) or not source.overlaps(span)
+  require change.rest_of(span) == rest
+
+  claim change.gives(span, position)
+    == if change.target is some(target) {
+      target.widens_to(rest, position)
+    } else {
+      rest.contains(position)
+    }
+
+  the_rest_has_the_unmoved_items(change, span, position)
+  if change.target is some(target) and target.has(position.numbers) {
+    prove change.gives(span, position) == change.lands_inside(span)
+    prove if change.lands_inside(span) { rest.start < target.start() }
+    prove if change.lands_inside(span) { rest.contains(target.start()) }
+  }
+}
+
 proof fn the_rest_is_too_large_if_the_span_is(change: Edit, span: Span) {
   spec rest = change.rest_of(span)
 
