@@ -67,7 +67,9 @@ fn Edit.apply_to(self, take stretches: List<Span>) -> List<Span>? {
         == given[..done].any(each => @gives(each, position))
     }
 
-    if @source is some(source) and source.overlaps(stretch) {
+    if @is_far_from(stretch) {
+      pieces.push(stretch)
+    } else if @source is some(source) and source.overlaps(stretch) {
       Pieces { rest, share } = try @pieces_of(stretch)
       if take rest is some(piece) { pieces.push(piece) }
       if take share is some(piece) { shares.push(piece) }
@@ -101,8 +103,33 @@ fn are_apart(spans: [Span]) -> Bool {
   true
 }
 
-// Most stretches lose no item to an edit. Such a one stays in one piece, so its ends are renumbered
-// in place. It's none if either would be too large.
+// A quick test that finds most of the stretches which an edit leaves as they are.
+fn Edit.is_far_from(self, span: Span) -> Bool {
+  claim if result { not @must_refuse(span) }
+  claim if result {
+    every position: Position { span.contains(position) == @gives(span, position) }
+  }
+
+  proof only_making_room_is_too_large(self, span.start.numbers)
+  proof only_making_room_is_too_large(self, span.last_item())
+  (@source is not some(source) or source.is_far_from(span))
+    and (@target is not some(target) or target.is_far_from(span))
+}
+
+// Whether the top-level numbers alone show that the span has none of the block or its later
+// siblings.
+fn Block.is_far_from(self, span: Span) -> Bool {
+  claim if result {
+    not @reaches(span.start.numbers) and not @reaches(span.last_item())
+  }
+
+  top = @parent.numbers.first() else @first
+  if span.end is some(end) and end.numbers.first() is some(last) and last < top { return true }
+  @parent.depth() > 0 and span.start.numbers.first() is some(first) and first > top
+}
+
+// A span that loses no item to the edit stays in one piece, so its ends are renumbered in place.
+// It's none if either would be too large.
 fn Edit.shift(self, take span: Span) -> Span? {
   proved require @source is not some(source) or not source.overlaps(span)
   claim if result is none { @may_refuse(span) }

@@ -1,4 +1,5 @@
 import outline { Fate, Origin, Position, Span, join_all, rebase, renumber, trace_back }
+import /bench/loads
 import ./helpers { at, move }
 
 fn deep(depth: Size, number: outline.Number) -> Position {
@@ -56,4 +57,16 @@ test "each of 1,000 edits splits another stretch off a span" {
   edits = List.filled_by(1_000, i => move("1.1", "{2 + i}.5"))
   split_off = List.filled_by(1_000, i => Span.branch(at("{2 + i}.5")))
   expect Span.branch(at("1")).renumbered(edits) == [Span.branch(at("1"))] + split_off
+}
+
+test "a span that's split all over a contract takes 1,000 edits as it would one at a time" {
+  load = loads.redrafting(2, percent_moves: each(33, 100))
+  for span in load.spans {
+    var stretches: List<Span> = [span]
+    for change in load.edits {
+      stretches = join_all(stretches.flat_map(stretch => stretch.renumbered([change])))
+    }
+
+    expect span.renumbered(load.edits) == stretches
+  }
 }
