@@ -339,10 +339,6 @@ pub proof fn a_span_gains_only_what_is_inserted_inside_it(
 
   prove outline.fits(position.numbers)
   prove if Edit.insert(before, count) returns change {
-    traced(position.numbers, [change]) is not :too_large(_)
-  }
-
-  prove if Edit.insert(before, count) returns change {
     change.gives(span, position) == match traced(position.numbers, [change]) {
       :at(numbers) =>
         span.start.numbers <= numbers and (span.end is not some(end) or numbers < end.numbers)

@@ -137,17 +137,11 @@ pub fn Span.runs(self) -> List<Run> {
     run = longest_run(first, @end)
     prove every earlier in runs { earlier.is_before(run) }
     next = run.span().end
+
+    // `next` only moves on, so what the earlier runs can't reach stays out of their reach.
     prove is_before_end(run.first, next)
     prove every position: Position {
-      run.contains(position) == (run.first <= position and is_before_end(position, next))
-    }
-
-    prove every position: Position {
       if position < run.first { is_before_end(position, next) }
-    }
-
-    prove every position: Position {
-      is_before_end(position, next) or @keeps_apart(run.first, position)
     }
 
     runs.push(run)

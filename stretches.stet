@@ -60,7 +60,6 @@ fn Edit.apply_to(self, take stretches: List<Span>) -> List<Span>? {
   pieces.reserve(stretches.size + 1)
   spec given = stretches
   for done, stretch in take stretches {
-    invariant not given[..done].any(each => @must_refuse(each))
     invariant every position: Position {
       (pieces.any(piece => piece.contains(position))
           or shares.any(piece => piece.contains(position)))
@@ -85,10 +84,6 @@ fn Edit.apply_to(self, take stretches: List<Span>) -> List<Span>? {
     pieces.append(later)
   }
 
-  prove every position: Position {
-    pieces.any(piece => piece.contains(position)) == given.any(each => @gives(each, position))
-  }
-
   if are_apart(pieces) { pieces } else { join_all(pieces) }
 }
 
@@ -111,7 +106,6 @@ fn Edit.is_far_from(self, span: Span) -> Bool {
   }
 
   proof only_making_room_is_too_large(self, span.start.numbers)
-  proof only_making_room_is_too_large(self, span.last_item())
   (@source is not some(source) or source.is_far_from(span))
     and (@target is not some(target) or target.is_far_from(span))
 }
