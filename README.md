@@ -166,10 +166,18 @@ and the next edit treats each stretch as a span of its own.
 largest Int.** An open-ended run names no last sibling, so `3.4-` just becomes `3.5-` or `3.3-`. A run
 that ends at the largest Int is open-ended, here as everywhere.
 
-The time is about the number of references, or of stretches, times the number of edits. With 1,000
-edits, 10,000 references take under a tenth of a second, and 10,000 spans a second or two if they stay
-whole. If moves split each into dozens of stretches, they take about a minute. A span's ends are copied
-at each edit, so its time grows with their depth too.
+### Speed
+The time is about the number of references, or of stretches, times the number of edits. It grows with a
+span's depth too, since its ends are copied at each edit that deletes or moves some of it. With 1,000
+edits, 10,000 references take under a tenth of a second. bench/main.stet measured these on one core.
+The 10,000 spans each have one to four top-level clauses, in a contract of about 4,000 items.
+
+| Spans | 1,000 edits | Stretches left of each | Time | In the previous version |
+|-|-|-:|-:|-:|
+| 10,000 | Random inserts and deletes | 1 | 0.3 s | 0.9 s |
+| 10,000 | Random inserts, deletes and moves | 18 | 1.9 s | 11 s |
+| 10,000 | Random moves | 67 | 6.2 s | 44 s |
+| 100 | Moves that each split off a stretch | 1,001 | 0.5 s | 5.2 s |
 
 ## What's proved
 These hold for all inputs, short of running out of memory, and rely on the claims of Stet's standard
@@ -250,6 +258,9 @@ negative or over 2^56. `Number.of` and `Size.of` return none for those.
 - That work grows about in step with the input, even if it mixes deep positions with many short ones.
   test/growth.sh counts it. The exceptions are `runs()` and renumbering, which grows in step with the
   references and with the edits. Nothing is proved about time or memory.
+- That a split span's stretches take at most ten times as long to renumber as that many references,
+  on five kinds of load. test/splitting.sh times them. It leaves out edits that each move nearly all
+  of the stretches, which take longer.
 
 In case a claim is itself wrong, the tests also compare parsing with a separate model of its rules,
 read printed runs with a separate reader, and compare spans and runs with a small outline that's
