@@ -153,7 +153,7 @@ A list's edits are applied in turn, and counted from 1.
 |-|-|
 | `renumber(references, edits)` | Gives each reference's `Fate`, in the order given: `:now_at(position)` or `:deleted_by(edit_number)`. |
 | `trace_back(references, edits)` | Gives the `Origin` of each position of the new draft: `:was_at(position)` or `:inserted_by(edit_number)`. |
-| `span.renumbered(edits)` | Gives the span's separate stretches in reading order, or an empty list if all of it was deleted. |
+| `span.renumbered(edits)` | Gives the span's separate stretches in reading order. The list is empty if no position is left, but [a dead citation may still have some](#limits-of-a-renumbered-span). |
 
 If a number would pass the largest Int, the first two fail with a `ReferenceTooLarge`, which names the
 first such reference and the edit.
@@ -165,6 +165,32 @@ and the next edit treats each stretch as a span of its own.
 **A span fails with `SpanTooLarge` if an edit would push a stretch's first or last item past the
 largest Int.** An open-ended run names no last sibling, so `3.4-` just becomes `3.5-` or `3.3-`. A run
 that ends at the largest Int is open-ended, here as everywhere.
+
+### Limits of a renumbered span
+The package doesn't have the outline, so it only knows what the edits say.
+
+**A span may be left with only positions that the real outline doesn't have.** Take 3.2 through 4.1,
+delete 4, and then delete two items from 3.2. What's left is the run `3.2-`, even if clause 3 ended at
+3.3. So an empty list means that a citation is dead, but not every dead one gives an empty list. To
+find them all, test the stretches against the positions of your edited outline. A citation is dead
+unless `stretches.any(stretch => clauses.any(clause => stretch.contains(clause)))`.
+
+**Moving a clause into a span and out again leaves it in the span.** Take 3.2 through 3.4, move 7 in
+front of 3.3, and then move 3.3 in front of 7. Every clause is back where it began, but the stretches
+are `3.2-3.4` and `7`. So an editor should undo an edit by dropping it from the list and renumbering the
+original span again, and not by adding the opposite edit.
+
+**Two lists of edits that give the same outline may give different spans.** This is what becomes of 3.2
+through 3.4:
+
+| Change | One way | Another way |
+|-|-|-|
+| Swap 3.4 and 3.5 | Move 3.5 in front of 3.4: `3.2-3.5` | Move 3.4 in front of 3.6: `3.2-3.3` and `3.5` |
+| Replace 3.2 | Delete it, and insert at 3.2: `3.3-3.4` | Insert at 3.3, and delete 3.2: `3.2-3.4` |
+
+So record the edits that the author made, and don't work them out by comparing two drafts. If a new
+clause should take over an old one's citations, record no edit for it. If a citation should only ever
+have the clauses that it began with, keep those as a list of references, and `renumber` them.
 
 ### Speed
 The time is about the number of references, or of stretches, times the number of edits. It grows with a
@@ -232,7 +258,8 @@ clause. Nor is a label's kind kept, so `4(b)(i)` is written back as `4.2(a)`.
 - Different references never collide, and tracing one back gives exactly the original. Renumbering
   undoes tracing back too.
 - After an edit, a span has its own surviving items and those that landed inside it, and no other
-  item. Nothing is left if one edit deletes all of it.
+  item. Nothing is left if one edit deletes every position in it, including those that the real
+  outline doesn't have.
 - A list of edits does that to each stretch, one edit at a time. The stretches are in reading order,
   with gaps between them.
 - An open-ended run stays open-ended, apart from any of its siblings that are deleted or moved.

@@ -90,3 +90,25 @@ test "a span is refused if its first or last item would pass the largest Int" {
   expect span.renumbered([delete("9"), insert("3.1", 2)]) fails refusal
     and refusal == SpanTooLarge { span, edit_number: 2 }
 }
+
+// These are README.md's examples of what a span can't know without the outline.
+test "a span may be left with only positions that the real outline doesn't have" {
+  (span, edits) = (through("3.2", "4.1"), [delete("4"), delete("3.2", 2)])
+  expect runs_after(span, edits) == "[[3.2-]]"
+
+  clauses = ["1", "2", "3", "3.1"].map(text => at(text))
+  expect not span.renumbered(edits).any(stretch => clauses.any(clause => stretch.contains(clause)))
+}
+
+test "a clause that's moved into a span and out again stays in it" {
+  expect runs_after(through("3.2", "3.4"), [move("7", "3.3"), move("3.3", "7")])
+    == "[[3.2-3.4], [7]]"
+}
+
+test "two ways to swap or replace a clause may give different spans" {
+  span = through("3.2", "3.4")
+  expect runs_after(span, [move("3.5", "3.4")]) == "[[3.2-3.5]]"
+  expect runs_after(span, [move("3.4", "3.6")]) == "[[3.2-3.3], [3.5]]"
+  expect runs_after(span, [delete("3.2"), insert("3.2")]) == "[[3.3-3.4]]"
+  expect runs_after(span, [insert("3.3"), delete("3.2")]) == "[[3.2-3.4]]"
+}
