@@ -198,12 +198,12 @@ span's depth too, since its ends are copied at each edit that deletes or moves s
 edits, 10,000 references take under a tenth of a second. bench/main.stet measured these on one core.
 The 10,000 spans each have one to four top-level clauses, in a contract of about 4,000 items.
 
-| Spans | 1,000 edits | Stretches left of each | Time | In the previous version |
-|-|-|-:|-:|-:|
-| 10,000 | Random inserts and deletes | 1 | 0.3 s | 0.9 s |
-| 10,000 | Random inserts, deletes and moves | 18 | 1.9 s | 11 s |
-| 10,000 | Random moves | 67 | 6.2 s | 44 s |
-| 100 | Moves that each split off a stretch | 1,001 | 0.5 s | 5.2 s |
+| Spans | 1,000 edits | Stretches left of each | Time |
+|-|-|-:|-:|
+| 10,000 | Random inserts and deletes | 1 | 0.3 s |
+| 10,000 | Random inserts, deletes and moves | 18 | 1.9 s |
+| 10,000 | Random moves | 67 | 6.2 s |
+| 100 | Moves that each split off a stretch | 1,001 | 0.5 s |
 
 ## What's proved
 These hold for all inputs, short of running out of memory, and rely on the claims of Stet's standard
