@@ -12,6 +12,19 @@ test "spans aren't joined across an item that the outline may have" {
   expect through("1", "1").join(through("2.1", "2")) is none
 }
 
+test "a span is within another if it has nothing more, not even a heading" {
+  branch = Span.branch(at("3"))
+  expect through("3.2", "3").is_within(branch)
+  expect until("3", "3.1").is_within(branch)
+  expect not branch.is_within(through("3.1", "3"))
+}
+
+test "a span only has a gap before a later one that it doesn't touch" {
+  expect through("1.1", "1.9").has_gap_before(through("2", "3"))
+  expect not through("2", "3").has_gap_before(through("1.1", "1.9"))
+  expect not through("1.1", "1").has_gap_before(through("2", "3"))
+}
+
 test "an intersection is what both spans contain" {
   expect through("1", "2.3").intersect(through("2.1", "4")) == through("2.1", "2.3")
   expect through("1", ".").intersect(through("2", "2")) == through("2", "2")

@@ -8,6 +8,10 @@ test "an edit prints its count, and its positions as they were given" {
   expect "{move("3.2", each("3.2", "3.4"), 2)}" == "no change"
 }
 
+test "an edit prints dotted numbers, whichever style was read" {
+  expect "{move("3.2(i)", "4(b)", 2)}" == "move 2 from 3.2.9 in front of 4.2"
+}
+
 test "an edit that names the root is refused" {
   expect Edit.insert(at(".")) fails :names_root
   expect Edit.delete(at(".")) fails :names_root

@@ -13,17 +13,20 @@ test "labels are read after one or more dotted numbers" {
 fn in_dotted_style(text: Str) -> Text { "{at(text)}" }
 
 test in_dotted_style {
-  "3.2(i)"     => "3.2.9"
-  "3.2(v)"     => "3.2.22"
-  "3.2(x)"     => "3.2.24"
-  "4(i)"       => "4.9"
-  "3.2.1(i)"   => "3.2.1.9"
-  "3.2(i)(i)"  => "3.2.9.1"
-  "4(b)(i)"    => "4.2.1"
-  "3.2(27)(v)" => "3.2.27.5"
-  "3.2(ii)"    => "3.2.2"
-  "3.2(ix)"    => "3.2.9"
-  "3.2(9)"     => "3.2.9"
+  "3.2(i)"       => "3.2.9"
+  "3.2(v)"       => "3.2.22"
+  "3.2(x)"       => "3.2.24"
+  "4(i)"         => "4.9"
+  "3.2.1(i)"     => "3.2.1.9"
+  "3.2(i)(i)"    => "3.2.9.1"
+  "4(b)(i)"      => "4.2.1"
+  "3.2(27)(v)"   => "3.2.27.5"
+  "3.2(ii)"      => "3.2.2"
+  "3.2(ix)"      => "3.2.9"
+  "3.2(9)"       => "3.2.9"
+  "03.02(i)."    => "3.2.9"
+  "3.2(09)(i)"   => "3.2.9.1"
+  "3.2(i)(x)(v)" => "3.2.9.10.5"
 }
 
 test "a lettered list is read in order under any dotted numbers" (top: Position, number: Number) {
@@ -102,6 +105,7 @@ test in_legal_style {
   "3.2.22.5"    => "3.2(v)(v)"
   "3.2.24.10"   => "3.2(x)(x)"
   "3.2.24.24"   => "3.2(x)(xxiv)"
+  "3.2.9.10.5"  => "3.2(i)(x)(5)"
   "4.9"         => "4.9"
 }
 

@@ -12,6 +12,11 @@ test "a whole outline can be nested under a parent, and lifted out again" {
   expect rebase([at("4.1"), at("4.2.1")], at("4"), at(".")) == [at("1"), at("2.1")]
 }
 
+test "a branch can be rebased to its own child" {
+  expect rebase([at("3"), at("3.1"), at("3.2.4")], at("3"), at("3.1"))
+    == [at("3.1"), at("3.1.1"), at("3.1.2.4")]
+}
+
 test "a reference outside the old parent's branch is refused" {
   stray = at(each("3", "3.21", "7.4"))
   expect stray.rebased(at("3.2"), at("7")) is none

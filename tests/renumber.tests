@@ -50,6 +50,12 @@ test "a move to where the items already are changes nothing" {
   expect traced("3.1 3.2 3.3.1 3.4", edits) == "3.1, 3.2, 3.3.1, 3.4"
 }
 
+test "the root stays the root" {
+  edits = [insert("1"), move("2", "1.1"), delete("1")]
+  expect renumbered(".", edits) == "."
+  expect traced(".", edits) == "."
+}
+
 test "an empty list of edits changes nothing" (reference: Position) {
   expect renumber([reference], []) == [:now_at(reference)]
   expect trace_back([reference], []) == [:was_at(reference)]

@@ -44,6 +44,29 @@ test "stretches are joined as soon as the gap between them goes" {
   expect through("1", "2").renumbered(edits) == [through("1", "3")]
 }
 
+test "a move may take a span's last item along with one that isn't the span's" {
+  expect runs_after(through("3.2", "3.4"), [move("3.4", "1", 2)]) == "[[1], [5.2-5.3]]"
+}
+
+test "a span that's only a heading follows its item, and not the item's children" {
+  heading = until("3", "3.1")
+  expect runs_after(heading, [move("3", "1")]) == "[[1 (heading)]]"
+  expect runs_after(heading, [delete("3.1")]) == "[[3 (heading)]]"
+  expect heading.renumbered([delete("3")]).is_empty()
+}
+
+test "the root's branch stays whole" {
+  expect runs_after(branch("."), [insert("1"), move("2", "1.1"), delete("1")]) == "[[everything]]"
+}
+
+test "a later edit may reorder a span's stretches, or join them" {
+  (span, splits) = (branch("1"), [move("1.1", "2.2"), move("1.1", "2.4")])
+  expect runs_after(span, splits) == "[[1], [2.2], [2.4]]"
+  expect runs_after(span, splits + [move("2", "1")]) == "[[1.2], [1.4], [2]]"
+  expect runs_after(span, splits + [move("2", "1.1")]) == "[[1]]"
+  expect runs_after(span, splits + [delete("2.3")]) == "[[1], [2.2-2.3]]"
+}
+
 test "no edits, or a move that goes nowhere, leave a span as it was" {
   for span in small_spans(4, 2) {
     expect span.renumbered([]) == [span]
