@@ -8,6 +8,6 @@ pub module
 must not panic
 must terminate
 
-part position, labels, offset, rebase, span, combine, runs
+part position, parse, print, offset, rebase, span, combine, runs
 part block, edits, renumber, stretches
-part proofs/position, proofs/labels, proofs/runs, proofs/renumber, proofs/stretches
+part proofs/dotted, proofs/labels, proofs/runs, proofs/renumber, proofs/stretches

@@ -1,4 +1,4 @@
-// Why a position's text reads back.
+// Why a position's dotted text reads back.
 
 part of outline
 
