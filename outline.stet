@@ -10,4 +10,5 @@ must terminate
 
 part position, parse, print, offset, rebase, span, combine, runs
 part block, edits, renumber, stretches
+part former_names
 part proofs/dotted, proofs/labels, proofs/runs, proofs/renumber, proofs/stretches

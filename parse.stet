@@ -40,7 +40,7 @@ pub fn Position.parse(text: Str) -> Position fails ParseError {
   for digits in before_bracket.split('.') {
     invariant numbers.size <= dotted_levels.size
     invariant _rest.remaining() == dotted_levels[numbers.size..]
-    invariant every i, number in numbers { number == value_of_level(levels[i]) }
+    invariant every i, number in numbers { number == read_level(levels[i], is_first_label: false) }
 
     numbers.push(parse_number(digits, numbers.size + 1))
   }
@@ -50,9 +50,12 @@ pub fn Position.parse(text: Str) -> Position fails ParseError {
     for label in labels.split('(') {
       invariant dotted_levels.size <= numbers.size <= levels.size
       invariant _rest.remaining() == labels.parts('(')[numbers.size - dotted_levels.size..]
-      invariant every i, number in numbers { number == value_at(levels, i) }
+      invariant every i, number in numbers {
+        number == read_level(levels[i], has_first_label_at(levels, i))
+      }
 
-      numbers.push(parse_label(label, numbers.size + 1, is_first: numbers.size == dotted_depth))
+      is_first_label = numbers.size == dotted_depth
+      numbers.push(parse_label(label, numbers.size + 1, is_first_label))
     }
   }
 
@@ -82,9 +85,9 @@ fn parse_number(digits: Str, level: Int) -> Number fails ParseError {
 }
 
 // Reads what follows an opening bracket, up to the next one, such as "iv)".
-fn parse_label(text: Str, level: Int, is_first: Bool) -> Number fails ParseError {
+fn parse_label(text: Str, level: Int, is_first_label: Bool) -> Number fails ParseError {
   claim succeeds == spells_number("(" + text)
-  claim if succeeds { result == value_in_place("(" + text, is_first) }
+  claim if succeeds { result == read_level("(" + text, is_first_label) }
   claim if fails refusal { refusal.explains("(" + text, level) }
 
   label = text.strip_suffix(")") else fail :not_a_number(level)
@@ -93,8 +96,8 @@ fn parse_label(text: Str, level: Int, is_first: Bool) -> Number fails ParseError
   proof numerals_are_roman()
 
   // A lone i, v or x is a letter in the text's first label, and a numeral in any later one.
-  if label.size == 1 and label[0] is 'a'..='z' and (is_first or label[0] is not ('i' | 'v' | 'x')) {
-    return Int(label[0] - 'a') + 1
+  if label.size == 1 and label[0] is 'a'..='z' {
+    if is_first_label or label[0] is not ('i' | 'v' | 'x') { return Int(label[0] - 'a') + 1 }
   }
 
   if numerals.find_where(numeral => numeral == label) is some(index) { return index + 1 }
@@ -119,40 +122,35 @@ pub spec fn levels_of(text: [u8]) -> [[u8]] {
   before_bracket.parts('.') + labels.parts('(').map(label => "(" + label)
 }
 
-// A malformed level counts as 0, which is no item's number.
+// The value of each level. A malformed one counts as 0, which is no item's number.
 pub spec fn numbers_in(text: [u8]) -> [Int] {
   levels = levels_of(text)
-  range_list(0, levels.size).map(i => value_at(levels, i) else 0)
+  range_list(0, levels.size).map(i => read_level(levels[i], has_first_label_at(levels, i)) else 0)
 }
 
-pub spec fn value_at(levels: [[u8]], i: Int) -> Int? {
-  value_in_place(try levels.get(i), levels.get(i - 1) is some(above) and is_digits(above))
+// A text's first label is the level that follows its last dotted number.
+spec fn has_first_label_at(levels: [[u8]], i: Int) -> Bool {
+  levels.get(i - 1) is some(above)
+    and is_digits(above)
+    and levels.get(i) is some(level)
+    and not is_digits(level)
 }
 
-// A text's first label is the one that follows a dotted number. There, these three are letters.
-pub spec fn value_in_place(text: [u8], follows_dotted: Bool) -> Int? {
-  if follows_dotted {
-    if text == "(i)" { return 9 }
-    if text == "(v)" { return 22 }
-    if text == "(x)" { return 24 }
-  }
-
-  value_of_level(text)
+// The value of a level, such as "12" or "(iv)". It's none if the level is malformed.
+pub spec fn read_level(text: [u8], is_first_label: Bool) -> Int? {
+  if is_digits(text) { return value_of_digits(text, 10) }
+  read_label(try label_in(text), is_first_label)
 }
 
-// Takes i, v and x as numerals, and returns none if the level is malformed.
-pub spec fn value_of_level(text: [u8]) -> Int? {
-  if is_digits(text) { value_of_digits(text, 10) } else { value_of_label(try label_in(text)) }
-}
+// The value of what's between a level's brackets, such as "iv". It's none if that's malformed.
+pub spec fn read_label(label: [u8], is_first_label: Bool) -> Int? {
+  if is_digits(label) { return value_of_digits(label, 10) }
+  as_numeral = range_list(1, 40).first_where(number => roman(number) == label)
+  is_letter = label.size == 1 and 'a' <= label[0] <= 'z'
+  as_letter: Int? = if is_letter { Int(label[0]) - Int('a') + 1 } else { none }
 
-// Returns none if the label is malformed.
-pub spec fn value_of_label(label: [u8]) -> Int? {
-  if range_list(1, 40).first_where(number => roman(number) == label) is some(number) {
-    return number
-  }
-
-  if label.size == 1 and 'a' <= label[0] <= 'z' { return Int(label[0]) - Int('a') + 1 }
-  if is_digits(label) { value_of_digits(label, 10) } else { none }
+  // The order only matters for i, v and x, which can be read either way.
+  if is_first_label { as_letter else as_numeral } else { as_numeral else as_letter }
 }
 
 // What's between a level's brackets, or none if it isn't in brackets.
@@ -174,16 +172,18 @@ pub spec fn roman(number: Int) -> [u8] {
   if number == 4 { "iv" } else { "i" + roman(number - 1) }
 }
 
+// Whether a level is accepted. That doesn't depend on its place, since i, v and x are accepted
+// whichever way they're read.
 pub spec fn spells_number(text: [u8]) -> Bool {
-  value_of_level(text) is some(value) and 1 <= value <= Int.max_value()
+  read_level(text, is_first_label: false) is some(value) and 1 <= value <= Int.max_value()
 }
 
 // Whether this is the right refusal for a level that has this text.
 pub spec fn ParseError.explains(self, text: [u8], level: Int) -> Bool {
+  value = read_level(text, is_first_label: false)
   match self {
-    :not_a_number(named) => named == level and value_of_level(text) is none
-    :zero(named) => named == level and value_of_level(text) == 0
-    :too_large(named) =>
-      named == level and value_of_level(text) is some(value) and value > Int.max_value()
+    :not_a_number(named) => named == level and value is none
+    :zero(named) => named == level and value == 0
+    :too_large(named) => named == level and value is some(number) and number > Int.max_value()
   }
 }

@@ -8,7 +8,9 @@ proof fn numerals_are_roman() {
 }
 
 proof fn a_bracketed_level_has_its_labels_value(label: [u8]) {
-  claim value_of_level("(" + label + ")") == value_of_label(label)
+  claim every is_first_label: Bool {
+    read_level("(" + label + ")", is_first_label) == read_label(label, is_first_label)
+  }
 }
 
 internal proof fn a_letter_reads_back(parent: [Number], letter: u8) {
@@ -34,7 +36,7 @@ proof fn numerals_differ(a: Int, b: Int) {
 proof fn label_reads_back(number: Number, level: Int) {
   spec label = legal_label(number, level)
 
-  claim value_in_place("(" + label + ")", level == 3) == number
+  claim read_level("(" + label + ")", is_first_label: level == 3) == number
   claim spells_number("(" + label + ")")
   claim not label.has('(')
 
@@ -48,9 +50,6 @@ proof fn label_reads_back(number: Number, level: Int) {
 
     prove range_list(1, 40)[number - 1] == number
     prove not label.has('(')
-  } else if level != 3 or number is not (9 | 22 | 24) {
-    // Every numeral begins with one of these, so no other label is mistaken for one.
-    prove label.size > 0 and label[0] is not ('i' | 'v' | 'x')
   }
 }
 
@@ -79,7 +78,7 @@ proof fn legal_reads_back(numbers: [Number]) {
   claim numbers.is_empty() or not legal(numbers).ends_with(".")
   claim levels.size == numbers.size
   claim every i, level in levels {
-    spells_number(level) and value_at(levels, i) == numbers.get(i)
+    spells_number(level) and read_level(level, has_first_label_at(levels, i)) == numbers.get(i)
   }
 
   claim every i, level in levels { is_digits(level) == (i < 2) }
