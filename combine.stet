@@ -31,10 +31,10 @@ pub fn Span.join(self, other: Span) -> Span? {
 // each and the next.
 pub fn join_all(spans: [Span]) -> List<Span> {
   claim every position: Position {
-    result.any(span => span.contains(position)) == spans.any(span => span.contains(position))
+    any_contains(result, position) == any_contains(spans, position)
   }
 
-  claim every i in 1..result.size { result[i - 1].has_gap_before(result[i]) }
+  claim are_apart(result)
   claim terminates
 
   sorted = spans.sorted_by(span => span.start)
@@ -45,14 +45,13 @@ pub fn join_all(spans: [Span]) -> List<Span> {
   var joined = List<Span>()
   for done, span in sorted {
     // The spans so far have gaps between them, so only the last one can meet the next.
-    invariant every i in 1..joined.size { joined[i - 1].has_gap_before(joined[i]) }
+    invariant are_apart(joined)
     invariant if joined.last() is some(last) {
       every i in done..sorted.size { last.start <= sorted[i].start }
     }
 
     invariant every position: Position {
-      joined.any(each => each.contains(position))
-        == sorted[..done].any(each => each.contains(position))
+      any_contains(joined, position) == any_contains(sorted[..done], position)
     }
 
     if edit joined.last() is some(last) and not last.has_gap_before(span) {
@@ -90,4 +89,14 @@ pub fn Span.has_gap_before(self, later: Span) -> Bool { @end is some(end) and en
 
 fn Span.ends_after(self, other: Span) -> Bool {
   other.end is some(other_end) and is_before_end(other_end, @end)
+}
+
+// Whether some span of the list has the position.
+pub spec fn any_contains(spans: [Span], position: Position) -> Bool {
+  spans.any(span => span.contains(position))
+}
+
+// Whether the spans are in reading order, with a gap between each and the next.
+pub spec fn are_apart(spans: [Span]) -> Bool {
+  every i in 1..spans.size { spans[i - 1].has_gap_before(spans[i]) }
 }

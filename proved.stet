@@ -2,8 +2,8 @@
 // "pub module" line, so the package's users can't import it.
 import json
 import ./outline {
-  Edit, Offset, Position, Run, Span, dotted, followed, is_among, is_digits, is_from, renumber,
-  trace_back, traced,
+  Edit, Offset, Position, Run, Span, any_contains, dotted, followed, is_among, is_digits, is_from,
+  renumber, trace_back, traced,
 }
 
 // The other claims rely on `is_in_branch`, so this says what a branch is in terms of parents.
@@ -319,10 +319,6 @@ proof fn edits_can_be_redone(item: [Int], edits: [Edit]) {
   claim if traced(item, edits) is :at(numbers) { followed(numbers, edits) == :at(item) }
 }
 
-pub spec fn covers(stretches: [Span], position: Position) -> Bool {
-  stretches.any(stretch => stretch.contains(position))
-}
-
 pub proof fn a_span_gains_only_what_is_inserted_inside_it(
   span: Span,
   position: Position,
@@ -331,7 +327,7 @@ pub proof fn a_span_gains_only_what_is_inserted_inside_it(
 ) {
   claim if Edit.insert(before, count) returns change
       and span.renumbered([change]) returns stretches {
-    covers(stretches, position) == match trace_back([position], [change])[0] {
+    any_contains(stretches, position) == match trace_back([position], [change])[0] {
       :was_at(item) => span.contains(item)
       :inserted_by(_) => span.contains(before) and before != span.start
     }
@@ -355,7 +351,7 @@ pub proof fn a_span_loses_only_what_is_deleted(
 ) {
   claim if Edit.delete(first, count) returns change
       and renumber([item], [change]) returns [:now_at(position)] {
-    covers(span.renumbered([change]), position) == span.contains(item)
+    any_contains(span.renumbered([change]), position) == span.contains(item)
   }
 }
 
@@ -394,7 +390,7 @@ pub proof fn a_span_keeps_moved_items_and_gains_those_that_land_inside(
   claim if Edit.move(first, before, count) returns change
       and span.renumbered([change]) returns stretches
       and renumber([item], [change]) returns [:now_at(position)] {
-    covers(stretches, position)
+    any_contains(stretches, position)
       == (span.contains(item) or (is_among(item, first, count) and lands_inside))
   }
 }
@@ -411,7 +407,7 @@ pub proof fn a_move_that_goes_nowhere_changes_nothing(
     Edit.move(first, before, count) returns made and identical(made, change)
 
   claim renumber([item], [change]) == [:now_at(item)]
-  claim covers(span.renumbered([change]), item) == span.contains(item)
+  claim any_contains(span.renumbered([change]), item) == span.contains(item)
 
   prove outline.fits(item.numbers)
   prove followed(item.numbers, [change]) == :at(item.numbers)
@@ -431,7 +427,7 @@ pub proof fn an_open_ended_run_stays_open_ended(
   require followed(item.numbers, [change]) == :at(new_item.numbers), is_from(later, new_item)
   require not change.takes_out(item)
 
-  claim if span.renumbered([change]) returns stretches { covers(stretches, later) }
+  claim if span.renumbered([change]) returns stretches { any_contains(stretches, later) }
 
   prove change.gives(span, later)
 }
@@ -439,11 +435,11 @@ pub proof fn an_open_ended_run_stays_open_ended(
 pub proof fn spans_take_edits_one_at_a_time(span: Span, edits: [Edit], position: Position) {
   claim span.renumbered([]) == [span]
   claim if edits.last() is some(last) and span.renumbered(edits) returns stretches {
-    covers(stretches, position)
+    any_contains(stretches, position)
       == span.renumbered(edits[..edits.size - 1]).any(stretch => last.gives(stretch, position))
   }
 
   claim if edits.last() is some(last) and span.renumbered([last]) returns stretches {
-    covers(stretches, position) == last.gives(span, position)
+    any_contains(stretches, position) == last.gives(span, position)
   }
 }

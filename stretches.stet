@@ -16,10 +16,7 @@ pub SpanTooLarge is Shown {
 pub fn Span.renumbered(self, edits: [Edit]) -> List<Span> fails SpanTooLarge {
   claim succeeds == (stretches_after(self, edits) is not none)
   claim if succeeds { stretches_after(self, edits) == result }
-  claim if succeeds {
-    every i in 1..result.size { result[i - 1].has_gap_before(result[i]) }
-  }
-
+  claim if succeeds { are_apart(result) }
   claim if fails refusal {
     refusal.span == self
       and 1 <= refusal.edit_number <= edits.size
@@ -47,22 +44,18 @@ fn Edit.apply_to(self, take stretches: List<Span>) -> List<Span>? {
   claim if stretches.any(stretch => @must_refuse(stretch)) { result is none }
   claim if result is some(joined) {
     every position: Position {
-      joined.any(span => span.contains(position))
-        == stretches.any(stretch => @gives(stretch, position))
+      any_contains(joined, position) == stretches.any(stretch => @gives(stretch, position))
     }
   }
 
-  claim if result is some(joined) {
-    every i in 1..joined.size { joined[i - 1].has_gap_before(joined[i]) }
-  }
+  claim if result is some(joined) { are_apart(joined) }
 
   var pieces = List<Span>(), shares = List<Span>()
   pieces.reserve(stretches.size + 1)
   spec given = stretches
   for done, stretch in take stretches {
     invariant every position: Position {
-      (pieces.any(piece => piece.contains(position))
-          or shares.any(piece => piece.contains(position)))
+      (any_contains(pieces, position) or any_contains(shares, position))
         == given[..done].any(each => @gives(each, position))
     }
 
@@ -84,12 +77,12 @@ fn Edit.apply_to(self, take stretches: List<Span>) -> List<Span>? {
     pieces.append(later)
   }
 
-  if are_apart(pieces) { pieces } else { join_all(pieces) }
+  if need_no_joining(pieces) { pieces } else { join_all(pieces) }
 }
 
-// Whether the spans are in reading order already, with a gap between each and the next.
-fn are_apart(spans: [Span]) -> Bool {
-  claim result == every i in 1..spans.size { spans[i - 1].has_gap_before(spans[i]) }
+// Whether the spans are as `join_all` would return them, which is quicker to test than to do.
+fn need_no_joining(spans: [Span]) -> Bool {
+  claim result == are_apart(spans)
 
   for i in 1..spans.size {
     if not spans[i - 1].has_gap_before(spans[i]) { return false }
