@@ -67,19 +67,25 @@ fn Block.carry(self, position: Position, target: Block) -> Position {
   moved
 }
 
-// Whether the item is in the branch of the block's first sibling, or of any later one.
-spec fn Block.reaches(self, item: [Int]) -> Bool {
+// In the claims, an item is a position's numbers with no limit on them, so that they can speak of
+// one that's been pushed past the largest Int.
+
+// Whether putting the block in would shift the item, which is so if the item is in the branch of
+// the block's first sibling, or of any later one.
+spec fn Block.shifts(self, item: [Int]) -> Bool {
   level = @parent.depth()
   item.size > level and item[..level] == @parent.numbers and item[level] >= @first
 }
 
-spec fn Block.has(self, item: [Int]) -> Bool {
-  @reaches(item) and item[@parent.depth()] < @first + @count
+// The same as `contains`, for numbers that have no limit.
+spec fn Block.contains_numbers(self, item: [Int]) -> Bool {
+  @shifts(item) and item[@parent.depth()] < @first + @count
 }
 
+// The item, moved along at the block's level if it's one that the block shifts.
 spec fn Block.shifted(self, item: [Int], along: Int) -> [Int] {
   level = @parent.depth()
-  if @reaches(item) { item.with_item_at(level, item[level] + along) } else { item }
+  if @shifts(item) { item.with_item_at(level, item[level] + along) } else { item }
 }
 
 fn are_same_size(source: Block?, target: Block?) -> Bool {

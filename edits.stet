@@ -75,6 +75,10 @@ pub fn Edit.move(first: Position, before: Position, count: Int = 1) -> Edit fail
   Edit { source, target: Block.new(landing, count), before }
 }
 
+// These next two say what `Block.shifts` and `Block.contains_numbers` do, but from the arguments
+// that a caller passes, since a Block is private. Don't define either pair by the other. The claims
+// and laws compare them, and so would catch an edit that built the wrong Block.
+
 // Whether `item` is in the branch of `first`, or of one of its later siblings.
 pub spec fn is_from(item: Position, first: Position) -> Bool {
   level = first.depth() - 1
@@ -108,5 +112,7 @@ pub spec fn refusal_of_move(first: Position, before: Position, count: Int) -> Ed
 
 // Whether the item is itself one of the siblings that the edit deletes or moves.
 pub spec fn Edit.takes_out(self, item: Position) -> Bool {
-  @source is some(source) and source.has(item.numbers) and item.depth() == source.parent.depth() + 1
+  @source is some(source)
+    and source.contains_numbers(item.numbers)
+    and item.depth() == source.parent.depth() + 1
 }

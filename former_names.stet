@@ -14,3 +14,7 @@ pub spec fn value_in_place(text: [u8], follows_dotted: Bool) -> Int? {
 pub spec fn value_of_level(text: [u8]) -> Int? { read_level(text, is_first_label: false) }
 
 pub spec fn value_of_label(label: [u8]) -> Int? { read_label(label, is_first_label: false) }
+
+pub spec fn Edit.gives(self, span: Span, position: Position) -> Bool {
+  span.contains_after(self, position)
+}

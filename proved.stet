@@ -335,7 +335,7 @@ pub proof fn a_span_gains_only_what_is_inserted_inside_it(
 
   prove outline.fits(position.numbers)
   prove if Edit.insert(before, count) returns change {
-    change.gives(span, position) == match traced(position.numbers, [change]) {
+    span.contains_after(change, position) == match traced(position.numbers, [change]) {
       :at(numbers) =>
         span.start.numbers <= numbers and (span.end is not some(end) or numbers < end.numbers)
       else => span.contains(before) and before != span.start
@@ -367,7 +367,7 @@ pub proof fn a_span_that_is_all_deleted_leaves_nothing(
 
   claim span.renumbered([change]).is_empty()
 
-  prove every position: Position { not change.gives(span, position) }
+  prove every position: Position { not span.contains_after(change, position) }
   prove every stretch in span.renumbered([change]) { not stretch.contains(stretch.start) }
 }
 
@@ -429,17 +429,17 @@ pub proof fn an_open_ended_run_stays_open_ended(
 
   claim if span.renumbered([change]) returns stretches { any_contains(stretches, later) }
 
-  prove change.gives(span, later)
+  prove span.contains_after(change, later)
 }
 
 pub proof fn spans_take_edits_one_at_a_time(span: Span, edits: [Edit], position: Position) {
   claim span.renumbered([]) == [span]
   claim if edits.last() is some(last) and span.renumbered(edits) returns stretches {
-    any_contains(stretches, position)
-      == span.renumbered(edits[..edits.size - 1]).any(stretch => last.gives(stretch, position))
+    any_contains(stretches, position) == span.renumbered(edits[..edits.size - 1])
+      .any(stretch => stretch.contains_after(last, position))
   }
 
   claim if edits.last() is some(last) and span.renumbered([last]) returns stretches {
-    any_contains(stretches, position) == last.gives(span, position)
+    any_contains(stretches, position) == span.contains_after(last, position)
   }
 }

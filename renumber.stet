@@ -177,7 +177,7 @@ pub spec fn fits(item: [Int]) -> Bool {
 
 // What `relocate` would return if numbers had no limit.
 spec fn relocated(item: [Int], source: Block?, target: Block?) -> List<Int>? {
-  if source is some(removed) and removed.has(item) {
+  if source is some(removed) and removed.contains_numbers(item) {
     added = try target
     level = removed.parent.depth()
     return added.parent.numbers + [item[level] - removed.first + added.first] + item[level + 1..]

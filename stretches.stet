@@ -44,7 +44,8 @@ fn Edit.apply_to(self, take stretches: List<Span>) -> List<Span>? {
   claim if stretches.any(stretch => @must_refuse(stretch)) { result is none }
   claim if result is some(joined) {
     every position: Position {
-      any_contains(joined, position) == stretches.any(stretch => @gives(stretch, position))
+      any_contains(joined, position)
+        == stretches.any(stretch => stretch.contains_after(self, position))
     }
   }
 
@@ -56,7 +57,7 @@ fn Edit.apply_to(self, take stretches: List<Span>) -> List<Span>? {
   for done, stretch in take stretches {
     invariant every position: Position {
       (any_contains(pieces, position) or any_contains(shares, position))
-        == given[..done].any(each => @gives(each, position))
+        == given[..done].any(each => each.contains_after(self, position))
     }
 
     if @is_far_from(stretch) {
@@ -95,7 +96,9 @@ fn need_no_joining(spans: [Span]) -> Bool {
 fn Edit.is_far_from(self, span: Span) -> Bool {
   claim if result { not @must_refuse(span) }
   claim if result {
-    every position: Position { span.contains(position) == @gives(span, position) }
+    every position: Position {
+      span.contains(position) == span.contains_after(self, position)
+    }
   }
 
   proof only_making_room_is_too_large(self, span.start.numbers)
@@ -107,7 +110,7 @@ fn Edit.is_far_from(self, span: Span) -> Bool {
 // siblings.
 fn Block.is_far_from(self, span: Span) -> Bool {
   claim if result {
-    not @reaches(span.start.numbers) and not @reaches(span.last_item())
+    not @shifts(span.start.numbers) and not @shifts(span.last_item())
   }
 
   top = @parent.numbers.first() else @first
@@ -122,7 +125,9 @@ fn Edit.shift(self, take span: Span) -> Span? {
   claim if result is none { @may_refuse(span) }
   claim if @must_refuse(span) { result is none }
   claim if result is some(shifted) {
-    every position: Position { shifted.contains(position) == @gives(span, position) }
+    every position: Position {
+      shifted.contains(position) == span.contains_after(self, position)
+    }
   }
 
   spec given = span
@@ -130,9 +135,9 @@ fn Edit.shift(self, take span: Span) -> Span? {
   rest = if @source is some(source) { source.close_up_in(span) } else { span }
   prove @rest_of(given) == rest
   prove every position: Position {
-    @gives(given, position)
+    given.contains_after(self, position)
       == if @target is some(target) {
-        target.widens_to(rest, position)
+        rest.contains_after_insert(target, position)
       } else {
         rest.contains(position)
       }
@@ -146,17 +151,15 @@ fn Edit.shift(self, take span: Span) -> Span? {
 // The part of a span that stays behind, and its share of the target. The two may overlap.
 type Pieces { rest: Span?, share: Span? }
 
-spec fn holds(piece: Span?, position: Position) -> Bool {
-  piece is some(span) and span.contains(position)
-}
-
 // It's none if an end of the span would be too large.
 fn Edit.pieces_of(self, span: Span) -> Pieces? {
   claim if result is none { @may_refuse(span) }
   claim if @must_refuse(span) { result is none }
   claim if result is some(pieces) {
     every position: Position {
-      (holds(pieces.rest, position) or holds(pieces.share, position)) == @gives(span, position)
+      ((pieces.rest is some(rest) and rest.contains(position))
+          or (pieces.share is some(share) and share.contains(position)))
+        == span.contains_after(self, position)
     }
   }
 
@@ -165,10 +168,10 @@ fn Edit.pieces_of(self, span: Span) -> Pieces? {
 
   proof the_rest_is_too_large_if_the_span_is(self, span)
   prove every position: Position {
-    if @target is some(target) and target.has(position.numbers) {
-      @lands_inside(span) or not holds(rest, position)
+    if @target is some(target) and target.contains_numbers(position.numbers) {
+      @lands_inside(span) or not (rest is some(piece) and piece.contains(position))
     } else {
-      holds(rest, position) == @gives(span, position)
+      (rest is some(piece) and piece.contains(position)) == span.contains_after(self, position)
     }
   } by {
     the_rest_has_the_unmoved_items(self, span, position)
@@ -185,7 +188,9 @@ fn Edit.rest_of(self, span: Span) -> Span? {
 fn Edit.share_of_target(self, span: Span) -> Span? {
   claim every position: Position {
     (result is some(share) and share.contains(position))
-      == (@target is some(target) and target.has(position.numbers) and @gives(span, position))
+      == (@target is some(target)
+        and target.contains_numbers(position.numbers)
+        and span.contains_after(self, position))
   }
 
   target = try @target
@@ -198,13 +203,13 @@ fn Edit.share_of_target(self, span: Span) -> Span? {
 
 // Returns what's left of the span once the block has been taken out, if anything is.
 fn Block.cut_from(self, span: Span) -> Span? {
-  claim if not @has(span.start.numbers) {
+  claim if not @contains_numbers(span.start.numbers) {
     result is some(rest) and rest.start.numbers == @shifted(span.start.numbers, -@count)
   }
 
   claim every position: Position {
     (result is some(rest) and rest.contains(position))
-      == @leaves_in(span, @shifted(position.numbers, @count))
+      == span.contains_origin(@shifted(position.numbers, @count), self)
   }
 
   first_left = if @contains(span.start) { try @end() } else { span.start }
@@ -234,7 +239,9 @@ fn Block.overlaps(self, span: Span) -> Bool {
 fn Block.make_room_in(self, take span: Span) -> Span? {
   claim (result is none) == (@pushes_out(span.start.numbers) or @pushes_out(span.last_item()))
   claim if result is some(wider) {
-    every position: Position { wider.contains(position) == @widens_to(span, position) }
+    every position: Position {
+      wider.contains(position) == span.contains_after_insert(self, position)
+    }
   }
 
   Span { start, end } = take span
@@ -258,9 +265,9 @@ fn Block.carry_part_of(self, span: Span, target: Block) -> Span? {
   require @count == target.count
   claim every position: Position {
     (result is some(part) and part.contains(position))
-      == (target.has(position.numbers)
+      == (target.contains_numbers(position.numbers)
         and relocated(position.numbers, target, self) is some(origin)
-        and span.surrounds(origin))
+        and span.contains_numbers(origin))
   }
 
   start = if @contains(span.start) {
@@ -281,36 +288,43 @@ pub spec fn stretches_after(span: Span, edits: [Edit]) -> List<Span>? {
   last.apply_to(try stretches_after(span, edits[..edits.size - 1]))
 }
 
-// Whether the span has this position, which is in the new numbering, after the edit.
-pub spec fn Edit.gives(self, span: Span, position: Position) -> Bool {
-  if @lands_inside(span) and @target is some(target) and target.has(position.numbers) {
-    return true
+// Whether the span contains this position, which is in the new numbering, after the edit.
+pub spec fn Span.contains_after(self, change: Edit, position: Position) -> Bool {
+  if change.target is some(target) and target.contains_numbers(position.numbers) {
+    if change.lands_inside(self) { return true }
   }
 
-  origin = relocated(position.numbers, @target, @source) else return false
-  if @source is some(source) { source.leaves_in(span, origin) } else { span.surrounds(origin) }
+  origin = relocated(position.numbers, change.target, change.source) else return false
+  @contains_origin(origin, change.source)
 }
 
+// Whether the edit puts items in front of one of the span's positions, other than its first.
 spec fn Edit.lands_inside(self, span: Span) -> Bool {
   @before is some(before) and span.contains(before) and before != span.start
 }
 
-// Whether the span has this position, which is in the new numbering, once the block has been put
-// in.
-spec fn Block.widens_to(self, span: Span, position: Position) -> Bool {
-  if @has(position.numbers) { return span.start < @start() and span.contains(@start()) }
-  span.surrounds(@shifted(position.numbers, -@count))
+// The same as `contains_after`, for an edit that only puts the block in.
+spec fn Span.contains_after_insert(self, block: Block, position: Position) -> Bool {
+  if block.contains_numbers(position.numbers) {
+    return @start < block.start() and @contains(block.start())
+  }
+
+  @contains_numbers(block.shifted(position.numbers, -block.count))
 }
 
-// When siblings close up, the last numbers are filled from past the largest Int. An open-ended run
-// has those too, unless the whole run was taken out.
-spec fn Block.leaves_in(self, span: Span, origin: [Int]) -> Bool {
-  takes_whole_run = @has(span.start.numbers) and @first + @count > Int.max_value()
-  span.surrounds(origin) and (fits(origin) or not takes_whole_run)
+// Whether the span contains the place that an item had before `source` was taken out. That may be
+// past the largest Int, since the last numbers are filled from there when siblings close up. An
+// open-ended run has those places too, unless the whole run was taken out.
+spec fn Span.contains_origin(self, origin: [Int], source: Block?) -> Bool {
+  takes_whole_run = source is some(block)
+    and block.contains_numbers(@start.numbers)
+    and block.first + block.count > Int.max_value()
+
+  @contains_numbers(origin) and (fits(origin) or not takes_whole_run)
 }
 
 // The same as `contains`, for numbers that have no limit.
-spec fn Span.surrounds(self, item: [Int]) -> Bool {
+spec fn Span.contains_numbers(self, item: [Int]) -> Bool {
   @start.numbers <= item and (@end is not some(end) or item < end.numbers)
 }
 
@@ -326,7 +340,7 @@ pub spec fn Edit.may_refuse(self, span: Span) -> Bool {
 // Whether the edit pushes the span's first or last item past the largest Int.
 pub spec fn Edit.must_refuse(self, span: Span) -> Bool {
   @makes_too_large(span.start.numbers)
-    or (span.surrounds(span.last_item()) and @makes_too_large(span.last_item()))
+    or (span.contains_numbers(span.last_item()) and @makes_too_large(span.last_item()))
 }
 
 spec fn Edit.makes_too_large(self, item: [Int]) -> Bool {
@@ -345,5 +359,5 @@ spec fn Span.last_item(self) -> [Int] {
 }
 
 spec fn Block.pushes_out(self, item: [Int]) -> Bool {
-  @reaches(item) and item[@parent.depth()] + @count > Int.max_value()
+  @shifts(item) and item[@parent.depth()] + @count > Int.max_value()
 }

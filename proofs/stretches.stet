@@ -8,7 +8,7 @@ proof fn the_rest_has_the_unmoved_items(change: Edit, span: Span, position: Posi
 
   claim if relocated(position.numbers, change.target, none) is some(numbers) {
     numbers == between.numbers
-      and change.gives(span, position) == (rest is some(kept) and kept.contains(between))
+      and span.contains_after(change, position) == (rest is some(kept) and kept.contains(between))
   }
 
   claim if change.target is some(target) and rest is some(kept) {
@@ -21,16 +21,16 @@ proof fn a_whole_span_needs_no_share(change: Edit, span: Span, rest: Span, posit
   require change.source is not some(source) or not source.overlaps(span)
   require change.rest_of(span) == rest
 
-  claim change.gives(span, position)
+  claim span.contains_after(change, position)
     == if change.target is some(target) {
-      target.widens_to(rest, position)
+      rest.contains_after_insert(target, position)
     } else {
       rest.contains(position)
     }
 
   the_rest_has_the_unmoved_items(change, span, position)
-  if change.target is some(target) and target.has(position.numbers) {
-    prove change.gives(span, position) == change.lands_inside(span)
+  if change.target is some(target) and target.contains_numbers(position.numbers) {
+    prove span.contains_after(change, position) == change.lands_inside(span)
     prove if change.lands_inside(span) { rest.start < target.start() }
     prove if change.lands_inside(span) { rest.contains(target.start()) }
   }
@@ -43,7 +43,7 @@ proof fn the_rest_is_too_large_if_the_span_is(change: Edit, span: Span) {
     change.target is some(target) and rest is some(kept) and target.pushes_out(kept.start.numbers)
   }
 
-  claim if span.surrounds(span.last_item()) and change.makes_too_large(span.last_item()) {
+  claim if span.contains_numbers(span.last_item()) and change.makes_too_large(span.last_item()) {
     change.target is some(target) and rest is some(kept) and target.pushes_out(kept.last_item())
   }
 
