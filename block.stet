@@ -88,6 +88,11 @@ spec fn Block.shifted(self, item: [Int], along: Int) -> [Int] {
   if @shifts(item) { item.with_item_at(level, item[level] + along) } else { item }
 }
 
+// Whether putting the block in would push the item past the largest Int.
+spec fn Block.pushes_out(self, item: [Int]) -> Bool {
+  @shifts(item) and item[@parent.depth()] + @count > Int.max_value()
+}
+
 fn are_same_size(source: Block?, target: Block?) -> Bool {
   source is not some(removed) or target is not some(added) or removed.count == added.count
 }

@@ -9,6 +9,6 @@ must not panic
 must terminate
 
 part position, parse, print, offset, rebase, span, combine, runs
-part block, edits, renumber, stretches
+part block, edits, renumber, stretches, stretches_edit, stretches_block, stretches_spec
 part former_names
 part proofs/dotted, proofs/labels, proofs/runs, proofs/renumber, proofs/stretches
