@@ -2,7 +2,8 @@
 
 part of outline
 
-// Treats each stretch as a span of its own, and joins what comes of them.
+// Treats each stretch as a span of its own, and joins what comes of them. It's none if an end of
+// one would be too large.
 fn Edit.apply_to(self, take stretches: List<Span>) -> List<Span>? {
   claim if result is none { stretches.any(stretch => @may_refuse(stretch)) }
   claim if stretches.any(stretch => @must_refuse(stretch)) { result is none }
@@ -15,34 +16,37 @@ fn Edit.apply_to(self, take stretches: List<Span>) -> List<Span>? {
 
   claim if result is some(joined) { are_apart(joined) }
 
-  var pieces = List<Span>(), shares = List<Span>()
-  pieces.reserve(stretches.size + 1)
+  var rests = List<Span>(), shares = List<Span>()
+  rests.reserve(stretches.size + 1)
   spec given = stretches
   for done, stretch in take stretches {
     invariant every position: Position {
-      (any_contains(pieces, position) or any_contains(shares, position))
+      (any_contains(rests, position) or any_contains(shares, position))
         == given[..done].any(each => each.contains_after(self, position))
     }
 
+    // `pieces_of` would do for any stretch. The first two routes are only quicker ways to the same
+    // positions, for the many stretches that the edit doesn't cut.
     if @is_far_from(stretch) {
-      pieces.push(stretch)
-    } else if @source is some(source) and source.overlaps(stretch) {
-      Pieces { rest, share } = try @pieces_of(stretch)
-      if take rest is some(piece) { pieces.push(piece) }
-      if take share is some(piece) { shares.push(piece) }
+      rests.push(stretch)
+    } else if @source is not some(source) or not source.overlaps(stretch) {
+      rests.push(try @renumber_whole(stretch))
     } else {
-      pieces.push(try @shift(stretch))
+      Pieces { rest, share } = try @pieces_of(stretch)
+      if take rest is some(piece) { rests.push(piece) }
+      if take share is some(piece) { shares.push(piece) }
     }
   }
 
   // The shares all lie in the target, so putting them there nearly always saves a sort.
+  var spans = rests
   if shares.first() is some(first) {
-    later = pieces.split_off(pieces.partition_point(piece => piece.start < first.start))
-    pieces.append(shares)
-    pieces.append(later)
+    later = spans.split_off(spans.partition_point(rest => rest.start < first.start))
+    spans.append(shares)
+    spans.append(later)
   }
 
-  if need_no_joining(pieces) { pieces } else { join_all(pieces) }
+  if need_no_joining(spans) { spans } else { join_all(spans) }
 }
 
 // Whether the spans are as `join_all` would return them, which is quicker to test than to do.
@@ -59,15 +63,19 @@ fn need_no_joining(spans: [Span]) -> Bool {
 // The part of a span that stays behind, and its share of the target. The two may overlap.
 type Pieces { rest: Span?, share: Span? }
 
-// It's none if an end of the span would be too large.
+spec fn Pieces.contains(self, position: Position) -> Bool {
+  (@rest is some(rest) and rest.contains(position))
+    or (@share is some(share) and share.contains(position))
+}
+
+// Does the edit to any span. It cuts the source out, makes room for the target in what's left, and
+// works out how much of the target is the span's. It's none if an end would be too large.
 fn Edit.pieces_of(self, span: Span) -> Pieces? {
   claim if result is none { @may_refuse(span) }
   claim if @must_refuse(span) { result is none }
   claim if result is some(pieces) {
     every position: Position {
-      ((pieces.rest is some(rest) and rest.contains(position))
-          or (pieces.share is some(share) and share.contains(position)))
-        == span.contains_after(self, position)
+      pieces.contains(position) == span.contains_after(self, position)
     }
   }
 
@@ -88,6 +96,7 @@ fn Edit.pieces_of(self, span: Span) -> Pieces? {
   Pieces { rest, share: @share_of_target(span) }
 }
 
+// What's left of the span once the source is out, and before the target is in.
 fn Edit.rest_of(self, span: Span) -> Span? {
   if @source is some(source) { source.cut_from(span) } else { span }
 }
@@ -109,7 +118,8 @@ fn Edit.share_of_target(self, span: Span) -> Span? {
   (try @source).carry_part_of(span, target)
 }
 
-// A quick test that finds most of the stretches which an edit leaves as they are.
+// A shortcut for `pieces_of`, which quickly finds most of the spans that an edit leaves as they
+// are.
 fn Edit.is_far_from(self, span: Span) -> Bool {
   claim if result { not @must_refuse(span) }
   claim if result {
@@ -123,15 +133,15 @@ fn Edit.is_far_from(self, span: Span) -> Bool {
     and (@target is not some(target) or target.is_far_from(span))
 }
 
-// A span that loses no item to the edit stays in one piece, so its ends are renumbered in place.
-// It's none if either would be too large.
-fn Edit.shift(self, take span: Span) -> Span? {
+// A shortcut for `pieces_of`, for a span that has none of the source. It stays in one piece, so its
+// ends are renumbered in place, with no copies. It's none if either would be too large.
+fn Edit.renumber_whole(self, take span: Span) -> Span? {
   proved require @source is not some(source) or not source.overlaps(span)
   claim if result is none { @may_refuse(span) }
   claim if @must_refuse(span) { result is none }
-  claim if result is some(shifted) {
+  claim if result is some(whole) {
     every position: Position {
-      shifted.contains(position) == span.contains_after(self, position)
+      whole.contains(position) == span.contains_after(self, position)
     }
   }
 
@@ -139,16 +149,6 @@ fn Edit.shift(self, take span: Span) -> Span? {
   proof the_rest_is_too_large_if_the_span_is(self, given)
   rest = if @source is some(source) { source.close_up_in(span) } else { span }
   prove @rest_of(given) == rest
-  prove every position: Position {
-    given.contains_after(self, position)
-      == if @target is some(target) {
-        rest.contains_after_insert(target, position)
-      } else {
-        rest.contains(position)
-      }
-  } by {
-    a_whole_span_needs_no_share(self, given, rest, position)
-  }
-
+  proof a_whole_span_needs_no_share(self, given, rest)
   if @target is some(target) { target.make_room_in(rest) } else { rest }
 }

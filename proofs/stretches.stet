@@ -17,22 +17,24 @@ proof fn the_rest_has_the_unmoved_items(change: Edit, span: Span, position: Posi
 }
 
 // If a span loses nothing to the source, making room in it takes in whatever lands inside it.
-proof fn a_whole_span_needs_no_share(change: Edit, span: Span, rest: Span, position: Position) {
+proof fn a_whole_span_needs_no_share(change: Edit, span: Span, rest: Span) {
   require change.source is not some(source) or not source.overlaps(span)
   require change.rest_of(span) == rest
 
-  claim span.contains_after(change, position)
-    == if change.target is some(target) {
-      rest.contains_after_insert(target, position)
-    } else {
-      rest.contains(position)
+  claim every position: Position {
+    span.contains_after(change, position)
+      == if change.target is some(target) {
+        rest.contains_after_insert(target, position)
+      } else {
+        rest.contains(position)
+      }
+  } by {
+    the_rest_has_the_unmoved_items(change, span, position)
+    if change.target is some(target) and target.contains_numbers(position.numbers) {
+      prove span.contains_after(change, position) == change.lands_inside(span)
+      prove if change.lands_inside(span) { rest.start < target.start() }
+      prove if change.lands_inside(span) { rest.contains(target.start()) }
     }
-
-  the_rest_has_the_unmoved_items(change, span, position)
-  if change.target is some(target) and target.contains_numbers(position.numbers) {
-    prove span.contains_after(change, position) == change.lands_inside(span)
-    prove if change.lands_inside(span) { rest.start < target.start() }
-    prove if change.lands_inside(span) { rest.contains(target.start()) }
   }
 }
 
