@@ -207,7 +207,7 @@ The 10,000 spans each have one to four top-level clauses, in a contract of about
 
 ## What's proved
 These hold for all inputs, short of running out of memory, and rely on the claims of Stet's standard
-library. The laws that relate several calls are in proved.stet.
+library. The laws that relate several calls are in laws/.
 
 **Positions**
 - Positions sort in reading order, with a parent ahead of its descendants.

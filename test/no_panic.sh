@@ -9,7 +9,7 @@ trap 'rm -rf "$work"' EXIT
 
 # Without the package's tests, adding it is much quicker.
 mkdir "$work/outline" "$work/caller"
-cp -R ./*.stet proofs "$work/outline"
+cp -R ./*.stet laws proofs "$work/outline"
 cd "$work/caller"
 stet new . tool empty
 stet add ../outline docs/outline
