@@ -1,5 +1,5 @@
 import outline { Span, join_all }
-import ./helpers { at, full_outline, small_spans, through, until }
+import ./helpers { at, find_ends, full_outline, small_spans, through, until }
 
 test "spans that overlap or touch are joined" {
   expect through("1", "2.3").join(through("2.1", "4")) == through("1", "4")
@@ -42,8 +42,7 @@ const reading_order = full_outline(3, 3)
 
 // Marks the items of the outline that are in a span, by counting from its start to its end.
 fn marks(span: Span) -> List<Bool> {
-  start = reading_order.find(span.start) else panic("the start isn't in the outline")
-  end = reading_order.find_where(position => span.end == position) else reading_order.size
+  (start, end) = find_ends(span, reading_order)
   List.filled_by(reading_order.size, i => start <= i < end)
 }
 

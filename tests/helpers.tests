@@ -11,6 +11,8 @@ pub fn through(first: Str, last: Str) -> Span { Span.through(at(first), at(last)
 
 pub fn until(start: Str, end: Str) -> Span { Span.until(at(start), at(end)) }
 
+pub fn runs_text(span: Span) -> Text { span.runs().map(run => "{run}").join(", ") }
+
 pub fn insert(before: Str, count: Int = 1) -> Edit { Edit.insert(at(before), count) }
 
 pub fn delete(first: Str, count: Int = 1) -> Edit { Edit.delete(at(first), count) }
@@ -36,6 +38,12 @@ fn add_branch(edit positions: List<Position>, top: Position, width: Int, depth: 
   positions.push(top)
   if top.depth() == depth { return }
   for number in 1..=width { add_branch(edit positions, top.child(number), width, depth) }
+}
+
+// Finds where a span starts and ends in an outline that's listed in reading order.
+pub fn find_ends(span: Span, positions: [Position]) -> (Size, Size) {
+  start = positions.find(span.start) else panic("the start isn't in the outline")
+  (start, positions.find_where(position => span.end == position) else positions.size)
 }
 
 // Every span whose ends are in a small outline.

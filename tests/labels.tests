@@ -1,6 +1,6 @@
 import json
 import outline { Edit, Number, Position, renumber }
-import ./helpers { alphabet, at, delete, insert, max_number, roman_numeral, through }
+import ./helpers { alphabet, at, delete, insert, max_number, roman_numeral, runs_text, through }
 
 test "labels are read after one or more dotted numbers" {
   expect at("3.2(a)(iv)").numbers == [3, 2, 1, 4]
@@ -85,7 +85,7 @@ test "a position is the same in either style" {
 test "JSON and runs still write dotted numbers" {
   position = json.decode<Position>(`"3.2(b)"`)
   expect position == at("3.2.2") and json.encode(position) == `"3.2.2"`
-  expect "{through("3.2(a)", "3.2(c)").runs()}" == "[3.2.1-3.2.3]"
+  expect runs_text(through("3.2(a)", "3.2(c)")) == "3.2.1-3.2.3"
 }
 
 fn in_legal_style(dotted: Str) -> Text { at(dotted).legal_text() }
@@ -162,7 +162,7 @@ test "the clause after (h) is deleted and relettered like any other" {
 }
 
 test "a span may end at the clause after (h)" {
-  expect "{through("3.2(a)", "3.2(i)").runs()}" == "[3.2.1-3.2.9]"
-  expect "{through("3.2(g)", "3.2(i)").runs()}" == "[3.2.7-3.2.9]"
-  expect "{through("4(a)", "4(i)").runs()}" == "[4.1-4.9]"
+  expect runs_text(through("3.2(a)", "3.2(i)")) == "3.2.1-3.2.9"
+  expect runs_text(through("3.2(g)", "3.2(i)")) == "3.2.7-3.2.9"
+  expect runs_text(through("4(a)", "4(i)")) == "4.1-4.9"
 }

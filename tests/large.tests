@@ -54,7 +54,7 @@ test "10,000 references go through 1,000 edits, and back" {
 }
 
 test "each of 1,000 edits splits another stretch off a span" {
-  edits = List.filled_by(1_000, i => move("1.1", "{2 + i}.5"))
+  edits = loads.one_stretch_for_each_edit(1).edits
   split_off = List.filled_by(1_000, i => Span.branch(at("{2 + i}.5")))
   expect Span.branch(at("1")).renumbered(edits) == [Span.branch(at("1"))] + split_off
 }

@@ -1,7 +1,5 @@
 import outline { Position, Span, join_all }
-import ./helpers { at, full_outline, max_number, small_spans, through, until }
-
-fn runs_text(span: Span) -> Text { span.runs().map(run => "{run}").join(", ") }
+import ./helpers { at, find_ends, full_outline, max_number, runs_text, small_spans, through, until }
 
 test "a span climbs by open-ended runs, crosses, and comes down by closed ones" {
   expect runs_text(through("1.2.3", "4.2")) == "1.2.3-, 1.3-, 2-3, 4 (heading), 4.1-4.2"
@@ -74,8 +72,7 @@ fn run_ends(start: Int) -> List<Int> {
 test "a search finds no shorter list for any small span" {
   ends = List.filled_by(reading_order.size, start => run_ends(start))
   for span in small_spans(3, 3) {
-    start = reading_order.find(span.start) else panic("the start isn't in the outline")
-    end = reading_order.find_where(position => span.end == position) else reading_order.size
+    (start, end) = find_ends(span, reading_order)
 
     // fewest[i] is the fewest runs that cover the items from i to the span's end.
     var fewest = List.filled(end + 1, 0)
