@@ -4,13 +4,13 @@ import random
 
 pub data Load { spans: List<Span>, edits: List<Edit> }
 
-pub fn at(take numbers: List<Number>) -> Position { Position { numbers } }
+fn numbered(take numbers: List<Number>) -> Position { Position { numbers } }
 
 // Each edit moves another child out of clause 1, so that its branch ends up in 1,001 stretches.
 pub fn one_stretch_for_each_edit(span_count: Size) -> Load {
   Load {
-    spans: List.filled(span_count, Span.branch(at([1]))),
-    edits: List.filled_by(1_000, i => Edit.move(at([1, 1]), at([2 + i, 5]))),
+    spans: List.filled(span_count, Span.branch(numbered([1]))),
+    edits: List.filled_by(1_000, i => Edit.move(numbered([1, 1]), numbered([2 + i, 5]))),
   }
 }
 
@@ -20,7 +20,7 @@ pub fn redrafting(span_count: Size, percent_moves: Int) -> Load {
   var rng = random.new(1)
   spans = List.filled_by(span_count, _ => {
     first = 1 + rng.below(37)
-    Span.through(at([first]), at([first + rng.below(4)]))
+    Span.through(numbered([first]), numbered([first + rng.below(4)]))
   })
 
   // The contract is the depth of each of its items, in reading order.
@@ -60,30 +60,33 @@ fn position_of(depths: [Int], index: Int) -> Position {
     if numbers.size < depth { numbers.push(1) } else { numbers[depth - 1] += 1 }
   }
 
-  at(numbers)
+  numbered(numbers)
 }
 
 // Splits clause 1 into 200 stretches, which are every other child of clause 2, and then repeats the
 // given edits.
 fn scattered_then(span_count: Size, repeated: [Edit]) -> Load {
   Load {
-    spans: List.filled(span_count, Span.branch(at([1]))),
-    edits: List.filled_by(200, i => Edit.move(at([1, 1]), at([2, 2 + 2 * i])))
+    spans: List.filled(span_count, Span.branch(numbered([1]))),
+    edits: List.filled_by(200, i => Edit.move(numbered([1, 1]), numbered([2, 2 + 2 * i])))
       + List.filled_by(800, i => repeated[i % repeated.size]),
   }
 }
 
 // Each edit renumbers all of the stretches.
 pub fn shifting_every_stretch(span_count: Size) -> Load {
-  scattered_then(span_count, [Edit.insert(at([2, 1])), Edit.delete(at([2, 1]))])
+  scattered_then(span_count, [Edit.insert(numbered([2, 1])), Edit.delete(numbered([2, 1]))])
 }
 
 // Each edit moves one stretch past all of the others.
 pub fn reordering_stretches(span_count: Size) -> Load {
-  scattered_then(span_count, [Edit.move(at([2, 399]), at([2, 1]), 2)])
+  scattered_then(span_count, [Edit.move(numbered([2, 399]), numbered([2, 1]), 2)])
 }
 
 // Each edit moves the clause that has nearly all of the stretches.
 pub fn moving_every_stretch(span_count: Size) -> Load {
-  scattered_then(span_count, [Edit.move(at([2]), at([1])), Edit.move(at([1]), at([3]))])
+  scattered_then(span_count, [
+    Edit.move(numbered([2]), numbered([1])),
+    Edit.move(numbered([1]), numbered([3])),
+  ])
 }

@@ -82,7 +82,7 @@ test "a position is the same in either style" {
   expect json.try_decode<Map<Position, Int>>(`{"3.2.2":1,"3.2(b)":2}`) is none
 }
 
-test "JSON and runs still write dotted numbers" {
+test "JSON and runs write dotted numbers, whichever style was read" {
   position = json.decode<Position>(`"3.2(b)"`)
   expect position == at("3.2.2") and json.encode(position) == `"3.2.2"`
   expect runs_text(through("3.2(a)", "3.2(c)")) == "3.2.1-3.2.3"

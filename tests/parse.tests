@@ -1,12 +1,13 @@
-// Compares parsing with the rules in NOTES.md, on texts that the package didn't print.
+// Compares parsing with the rules in README.md and NOTES.md, on texts that the package didn't
+// print.
 import json
 import outline { Number, ParseError, Position }
 import ./helpers { alphabet, max_number, roman_numeral }
 
 type Reading = accepted(List<Number>) | refused(ParseError)
 
-// The rules, applied a character at a time. This uses neither `split` nor `to_int`, so that it
-// shares no mistake with the real parser.
+// The rules, applied a character at a time. This uses none of `cut`, `split` and `parse_digits`, so
+// that it doesn't share a mistake that the real parser makes with them.
 fn read_by_the_rules(text: Str) -> Reading {
   if text == "." { return :accepted([]) }
 
@@ -20,7 +21,7 @@ fn read_by_the_rules(text: Str) -> Reading {
   // Labels are turned into dotted numbers, as an editor would by hand. Each is ended by a dot.
   var dotted = "{pieces[0]}."
   for index, label in pieces[1..] {
-    dotted.add("{digits_of_label(label, is_first: index == 0)}.")
+    dotted.add("{digits_of_label(label, is_first_label: index == 0)}.")
   }
 
   var numbers = List<Number>(), value: Int? = 0, has_digits = false
@@ -44,10 +45,10 @@ fn read_by_the_rules(text: Str) -> Reading {
 }
 
 // A malformed label has no digits, and so is refused as an empty level is.
-fn digits_of_label(bracketed: Str, is_first: Bool) -> Text {
+fn digits_of_label(bracketed: Str, is_first_label: Bool) -> Text {
   label = bracketed[1..].strip_suffix(")") else return ""
   if label.chars.all(char => char is '0'..='9') { return label }
-  if is_first {
+  if is_first_label {
     for (letter, number) in [("i", "9"), ("v", "22"), ("x", "24")] {
       if label == letter { return number }
     }
