@@ -292,3 +292,29 @@ negative or over 2^56. `Number.of` and `Size.of` return none for those.
 In case a claim is itself wrong, the tests also compare parsing with a separate model of its rules,
 read printed runs with a separate reader, and compare spans and runs with a small outline that's
 written out in full. They compare renumbering with a draft that's edited by cutting and pasting lines.
+
+## Where things are
+The package is one module, outline.stet, whose parts are the files beside it.
+
+| Files | What's in them |
+|-|-|
+| position.stet, parse.stet, print.stet | Positions, and reading and writing their text. |
+| offset.stet, rebase.stet | Offsets and rebasing. |
+| span.stet, combine.stet, runs.stet | Spans, joining and intersecting them, and their runs. |
+| edits.stet, block.stet, renumber.stet | Edits, the siblings that one acts on, and what edits do to references. |
+| stretches.stet, stretches_*.stet | What edits do to spans: the public call, one edit, one block, and the spec. |
+| former_names.stet | Old public names of spec functions, which are kept for callers' claims. |
+| proved.stet | The module that gathers laws/. Callers can't import it. |
+
+| Folder | What's in it |
+|-|-|
+| laws/ | The proved laws that relate several calls, with a file for each subject. |
+| proofs/ | The lemmas that claims and laws rely on. Stet saves its long searches in proofs/found/. |
+| tests/ | The tests that `stet test` runs, with their models and helpers. |
+| test/ | The shell scripts that `stet test --scripts` runs too. Stet chooses this folder's name. |
+| callers/ | The test programs that those scripts build. In test/, Stet would take them for scripts. |
+| bench/ | The benchmark, and its loads, which some tests share. |
+| demo/ | A longer example, with a test of what it prints. |
+
+A change has to pass `stet prove --thorough`, and then `stet test --thorough --scripts`. NOTES.md has
+the rules that must always hold, and the finer ones that this page leaves out.

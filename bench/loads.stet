@@ -1,4 +1,5 @@
-// Spans, and edits that split them, for main.stet and splitting.stet to time.
+// Spans, and edits that split them, for main.stet to time. callers/splitting.stet and
+// tests/large.tests use them too.
 import outline { Edit, Number, Position, Span }
 import random
 

@@ -3,5 +3,5 @@
 # build, since the work that growth.sh counts says too little about copying and sorting.
 set -eu
 
-stet build bench/splitting.stet -o tmp/splitting
+stet build callers/splitting.stet -o tmp/splitting
 tmp/splitting

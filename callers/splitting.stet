@@ -1,7 +1,7 @@
 // Fails if a span's stretches take over ten times as long to renumber as the same number of
 // references take to trace back. test/splitting.sh builds and runs it.
 import outline { trace_back }
-import ./loads { Load }
+import /bench/loads { Load }
 
 // The two take turns, and only the best time of each counts, so a busy machine only means
 // that it takes more rounds.
