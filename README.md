@@ -1,28 +1,55 @@
 # outline
-A Stet package for arithmetic on the dotted numbers of clauses, headings and nested tasks, such as
-3.2.1. It never needs the outline itself.
+This Stet package works with the dotted numbers of clauses, headings and nested tasks, such as 3.2.1.
+Its main job is to mend cross-references after a redraft: you say what was inserted, deleted or moved,
+and it says where each reference points now. It also compares and joins passages, and does arithmetic
+on the numbers. It never needs the outline itself.
 
-Add it to a program with `stet add PATH/TO/THIS/FOLDER docs/outline`.
+Most of its rules are [proved](#whats-proved) for all inputs. Speed, and the wording of most of what it
+prints, are [only tested](#whats-only-tested).
+
+## Mending references after a redraft
+Add the package to a program with `stet add PATH/TO/THIS/FOLDER docs/outline`. Then list the edits in
+the order that they were made, and pass them to `renumber` with the references.
 
 ```stet
-import docs/outline { Offset, Position, Span }
+import docs/outline { Edit, Position, renumber }
+
+fn at(text: Str) -> Position { Position.parse(text) }
 
 fn main() {
-  clause = Position.parse("3.2.1")
-  offset = Position.parse("3.4.2").minus(clause)
-  Console.print("{offset}")  // up 1, along 2, down 2
-  Console.print("{Position.parse("7.1.5").plus(offset)}")  // 7.3.2
-  Console.print("{clause.plus(offset.then(Offset { along: 1 }))}")  // 3.4.3
+  // Each edit uses the numbers that the clauses had just before it.
+  edits = [
+    Edit.insert(at("2")),  // A new clause goes in front of 2, so 2 becomes 3, and 3 becomes 4.
+    Edit.delete(at("4.1")),  // This is the clause that began as 3.1.
+  ]
 
-  moved = outline.rebase([clause], Position.parse("3.2"), Position.parse("5"))
-  Console.print("{moved}")  // [5.1]
-
-  span = Span.through(Position.parse("1.2.3"), Position.parse("4.2"))
-  Console.print("{span.runs()}")  // [1.2.3-, 1.3-, 2-3, 4 (heading), 4.1-4.2]
+  references = [at("1.4"), at("2.5"), at("3.1"), at("3.2")]
+  for i, fate in renumber(references, edits) { Console.print("{references[i]}: {fate}") }
 }
 ```
 
+It prints:
+
+```text
+1.4: 1.4
+2.5: 3.5
+3.1: deleted by edit 2
+3.2: 4.1
+```
+
 demo/main.stet is a longer program that uses the package.
+
+## Terms
+- A **position** is the address of an item, such as 3.2.1. A **reference** is a position that a
+  document cites. The **root** is the parent of the top-level items.
+- **Reading order** is the order of the items on the page, with a parent ahead of its children.
+- An item's **branch** is the item and everything below it. The branch of 3 has 3, 3.1, 3.1.1 and so
+  on. Its **heading** is the item alone, without its children.
+- A **span** is an unbroken passage in reading order, such as 1.2.3 through 4.2.
+- A **run** is some consecutive siblings with their branches, such as `3.2-3.5`, or else one heading.
+  An **open-ended** run, such as `3.2-`, takes in all of the later siblings. Any span can be written as
+  a list of runs.
+- A **stretch** is one of the separate spans that a passage is in after edits, which may split it.
 
 ## Positions
 A `Position` has one number for each level, from 1 up to the largest Int. The root has none, and is
@@ -67,72 +94,10 @@ can't say which a contract means, so pass digits wherever yours differs from tha
 - If a later label means the letter, as in a 4(2)(i) that follows 4(2)(h), it's read as 4.2.1. Pass
   `4(2)(9)`, and likewise `4(2)(22)` and `4(2)(24)`.
 
-## Offsets
-An `Offset { up, along, down }` goes up some levels, along some siblings (back, if that's negative)
-and down a path. Any of the three can be left out.
-
-| Call | What it does |
-|-|-|
-| `position.plus(offset)` | Follows the offset. It fails with `:above_root`, `:beside_root`, `:before_first_sibling` or `:too_large`. |
-| `end.minus(start)` | Returns the offset that leads from one position to another. |
-| `first.then(second)` | Chains two offsets into their net move. |
-| `whole.minus(first)` | Returns the offset that has to follow `first` to make `whole`, or none. |
-| `rebase(references, old_parent, new_parent)` | Moves positions to a new parent. It fails with `OutsideBranch` if one isn't in the old parent's branch. |
-| `rebased(old_parent, new_parent)` | Moves one position or span, or returns none if it isn't in that branch. |
-
-Rebasing leaves a branch's old and new siblings alone, so if 3.2 becomes 5, then 3.2.1 collides with
-an old 5.1. To move a branch within its outline, use an [edit](#edits), which renumbers them too.
-
-## Spans
-A `Span` is an unbroken stretch of reading order. It's never empty, so making one that ends too early
-fails with `EmptySpan`.
-
-| Call | What it does |
-|-|-|
-| `Span.through(first, last)` | Goes from `first` to the end of `last`'s branch. If `last` is the root, it has no end. |
-| `Span.until(start, end)` | Stops just short of `end`. |
-| `Span.branch(top)` | Has `top` and all of its descendants. |
-| `contains(position)`, `is_within(outer)` | Says what's inside what. |
-| `intersect(other)` | Returns what both have, or none. |
-| `join(other)` | Returns what either has, or none if there's a gap between them. |
-| `join_all(spans)` | Joins any number of spans, and returns the separate stretches in reading order. |
-| `runs()` | Rewrites it as the shortest list of sibling runs. |
-
-Any position may exist, so there's a gap between 1.9 and 2, where a 1.10 could be.
-
-A `Run` has `contains(position)`, `span()`, a `first` position, and one of these as its `reach`:
-
-| Reach | Prints as | What it covers |
-|-|-|-|
-| `:through(5)` | `3.2-3.5`, or `3.5` for one sibling | Those siblings, with their whole branches. |
-| `:open_ended` | `3.2-` | 3.2 and all of its later siblings, with their whole branches. |
-| `:heading_only` | `3 (heading)` | Item 3 without its children. It only appears when the span ends inside 3's branch. |
-
-A span may need three runs for each level, and each run holds a full position, so the time and memory
-of `runs()` grow with the square of the depth. At 10,000 levels, that's about a second and a gigabyte.
-It only takes 40 KB of text to write such a span, so limit the `depth()` of positions from outside.
-
 ## Edits
 When clauses are inserted, deleted or moved, their later siblings change number too. An `Edit`
-describes such a change, and a list of them renumbers references and spans.
-
-```stet
-import docs/outline { Edit, Position, Span, renumber, trace_back }
-
-fn at(text: Str) -> Position { Position.parse(text) }
-
-fn main() {
-  edits = [Edit.insert(at("2")), Edit.move(at("4.1"), at("1")), Edit.delete(at("4"))]
-  Console.print("{renumber([at("3.1.2"), at("2.5")], edits)}")  // [1.2, deleted by edit 3]
-  Console.print("{trace_back([at("4.1"), at("3")], edits)}")  // [3.2, inserted by edit 1]
-
-  stretches = Span.through(at("3.1"), at("3.4")).renumbered([Edit.move(at("3.2"), at("5"))])
-  Console.print("{stretches.map(stretch => stretch.runs())}")  // [[3.1-3.3], [5]]
-}
-```
-
-An edit acts on `count` consecutive siblings with their whole branches, or on one if that's left out.
-Its positions are in the numbering from just before it.
+describes such a change. It acts on `count` consecutive siblings with their whole branches, or on one
+if that's left out. Its positions are in the numbering from just before it.
 
 | Call | What it does |
 |-|-|
@@ -153,10 +118,63 @@ A list's edits are applied in turn, and counted from 1.
 |-|-|
 | `renumber(references, edits)` | Gives each reference's `Fate`, in the order given: `:now_at(position)` or `:deleted_by(edit_number)`. |
 | `trace_back(references, edits)` | Gives the `Origin` of each position of the new draft: `:was_at(position)` or `:inserted_by(edit_number)`. |
-| `span.renumbered(edits)` | Gives the span's separate stretches in reading order. The list is empty if no position is left, but [a dead citation may still have some](#limits-of-a-renumbered-span). |
 
-If a number would pass the largest Int, the first two fail with a `ReferenceTooLarge`, which names the
-first such reference and the edit.
+If a number would pass the largest Int, both fail with a `ReferenceTooLarge`, which names the first
+such reference and the edit. To follow a whole passage, [renumber a span](#renumbering-a-span).
+
+## Spans
+A `Span` is never empty, so making one that ends too early fails with `EmptySpan`.
+
+| Call | What it does |
+|-|-|
+| `Span.through(first, last)` | Goes from `first` to the end of `last`'s branch. If `last` is the root, it has no end. |
+| `Span.until(start, end)` | Stops just short of `end`. |
+| `Span.branch(top)` | Has `top` and all of its descendants. |
+| `contains(position)`, `is_within(outer)` | Says what's inside what. |
+| `intersect(other)` | Returns what both have, or none. |
+| `join(other)` | Returns what either has, or none if there's a gap between them. |
+| `join_all(spans)` | Joins any number of spans, and returns those that stay separate, in reading order. |
+| `runs()` | Rewrites it as the shortest list of sibling runs. |
+
+Any position may exist, so there's a gap between 1.9 and 2, where a 1.10 could be.
+
+A `Run` has `contains(position)`, `span()`, a `first` position, and one of these as its `reach`:
+
+| Reach | Prints as | What it covers |
+|-|-|-|
+| `:through(5)` | `3.2-3.5`, or `3.5` for one sibling | Those siblings, with their whole branches. |
+| `:open_ended` | `3.2-` | 3.2 and all of its later siblings, with their whole branches. |
+| `:heading_only` | `3 (heading)` | Item 3 without its children. It only appears when the span ends inside 3's branch. |
+
+```stet
+import docs/outline { Position, Span }
+
+fn main() {
+  span = Span.through(Position.parse("1.2.3"), Position.parse("4.2"))
+  Console.print("{span.runs()}")  // [1.2.3-, 1.3-, 2-3, 4 (heading), 4.1-4.2]
+}
+```
+
+A span may need three runs for each level, and each run holds a full position, so the time and memory
+of `runs()` grow with the square of the depth. At 10,000 levels, that's about a second and a gigabyte.
+It only takes 40 KB of text to write such a span, so limit the `depth()` of positions from outside.
+
+## Renumbering a span
+`span.renumbered(edits)` gives the span's separate stretches after the edits, in reading order. The
+list is empty if no position is left, but
+[a dead citation may still have some](#limits-of-a-renumbered-span).
+
+```stet
+import docs/outline { Edit, Position, Span }
+
+fn at(text: Str) -> Position { Position.parse(text) }
+
+fn main() {
+  // Clause 3.2 leaves the passage to become clause 5, and the clauses after it close up.
+  stretches = Span.through(at("3.1"), at("3.4")).renumbered([Edit.move(at("3.2"), at("5"))])
+  Console.print("{stretches.map(stretch => stretch.runs())}")  // [[3.1-3.3], [5]]
+}
+```
 
 A span keeps its surviving items wherever they go. Inserted or moved items join it if they go in front
 of a position that it contains, other than its first. Stretches that touch are joined after each edit,
@@ -192,11 +210,12 @@ So record the edits that the author made, and don't work them out by comparing t
 clause should take over an old one's citations, record no edit for it. If a citation should only ever
 have the clauses that it began with, keep those as a list of references, and `renumber` them.
 
-### Speed
+## The speed of renumbering
 The time is about the number of references, or of stretches, times the number of edits. It grows with a
 span's depth too, since its ends are copied at each edit that deletes or moves some of it. With 1,000
-edits, 10,000 references take under a tenth of a second. bench/main.stet measured these on one core.
-The 10,000 spans each have one to four top-level clauses, in a contract of about 4,000 items.
+edits, 10,000 references take under a tenth of a second. bench/main.stet measured the times below
+on one core. The 10,000 spans each have one to four top-level clauses, in a contract of about 4,000
+items.
 
 | Spans | 1,000 edits | Stretches left of each | Time |
 |-|-|-:|-:|
@@ -204,6 +223,40 @@ The 10,000 spans each have one to four top-level clauses, in a contract of about
 | 10,000 | Random inserts, deletes and moves | 18 | 1.9 s |
 | 10,000 | Random moves | 67 | 6.2 s |
 | 100 | Moves that each split off a stretch | 1,001 | 0.5 s |
+
+## Offsets
+An `Offset { up, along, down }` goes up some levels, along some siblings (back, if that's negative)
+and down a path. Any of the three can be left out.
+
+| Call | What it does |
+|-|-|
+| `position.plus(offset)` | Follows the offset. It fails with `:above_root`, `:beside_root`, `:before_first_sibling` or `:too_large`. |
+| `end.minus(start)` | Returns the offset that leads from one position to another. |
+| `first.then(second)` | Chains two offsets into their net move. |
+| `whole.minus(first)` | Returns the offset that has to follow `first` to make `whole`, or none. |
+
+```stet
+import docs/outline { Offset, Position }
+
+fn main() {
+  clause = Position.parse("3.2.1")
+  offset = Position.parse("3.4.2").minus(clause)
+  Console.print("{offset}")  // up 1, along 2, down 2
+  Console.print("{Position.parse("7.1.5").plus(offset)}")  // 7.3.2
+  Console.print("{clause.plus(offset.then(Offset { along: 1 }))}")  // 3.4.3
+}
+```
+
+## Rebasing
+Rebasing puts the positions of one branch under another parent, as when a clause is copied into another
+document. **It leaves the branch's old and new siblings alone,** so if 3.2 becomes 5, then 3.2.1 becomes
+5.1, and collides with an old 5.1. To move a branch within its outline, use an [edit](#edits), which
+renumbers them too.
+
+| Call | What it does |
+|-|-|
+| `rebase(references, old_parent, new_parent)` | Moves positions to a new parent. It fails with `OutsideBranch` if one isn't in the old parent's branch. |
+| `rebased(old_parent, new_parent)` | Moves one position or span, or returns none if it isn't in that branch. |
 
 ## What's proved
 These hold for all inputs, short of running out of memory, and rely on the claims of Stet's standard

@@ -1,4 +1,4 @@
-// Spans, which are unbroken stretches of reading order.
+// Spans, which are unbroken passages in reading order.
 
 part of outline
 
