@@ -260,70 +260,105 @@ renumbers them too.
 
 ## What's proved
 These hold for all inputs, short of running out of memory, and rely on the claims of Stet's standard
-library. The laws that relate several calls are in laws/.
+library. Each rule ends with where it's stated. That's either a call, whose claims are at the top of
+its body, or a law about several calls, which is in a file that the rule's heading names.
 
-**Positions**
+**Positions** (laws/order.stet and laws/text.stet)
 - Positions sort in reading order, with a parent ahead of its descendants.
+  See `a_parent_sorts_ahead_of_its_descendants`, `branches_sort_by_their_numbers` and
+  `a_branch_is_its_top_and_all_below_it`.
 - Parsing accepts `.` for the root, and dotted numbers followed by any labels. Each level has to be
   from 1 to the largest Int. Leading zeros and one trailing dot are allowed, and nothing else is.
+  See `Position.parse`.
 - Parsing returns the number that each level spells. A refusal names the first bad level and what's
   wrong with it.
+  See `Position.parse` and `dotted_numbers_are_read_as_their_values`.
 - After any dotted numbers, the labels (a) to (z) are children 1 to 26.
+  See `a_lettered_list_is_read_in_order`.
 - A position prints as its dotted numbers, and reads back from that text and from its JSON.
+  See `Position.text`, `a_position_reads_back_from_its_text` and `a_position_reads_back_from_json`.
 - Its legal text has the labels that are described above, and reads back as the same position.
+  See `Position.legal_text`, `the_third_level_is_lettered_in_order` and
+  `a_position_reads_back_from_its_legal_text`.
 
 These rules, and those below, are about a position's numbers, and not a contract's own labels. If it
 means its (i), (v) or (x) the other way from [the rule above](#legal-style), that's taken for another
 clause. Nor is a label's kind kept, so `4(b)(i)` is written back as `4.2(a)`.
 
-**Offsets**
+**Offsets and rebasing** (laws/offsets.stet)
 - Adding the difference of two positions to the first gives exactly the second, and no offset gets
   there by climbing less.
+  See `adding_the_difference_gives_the_second` and `the_difference_climbs_least`.
 - An offset is refused exactly when it would climb above the root, move along from the root, go
   before the first sibling or pass the largest Int, each with its own `OffsetError`.
+  See `Position.plus`.
 - If two offsets can be taken in turn, their chain ends at the same position. If the first can be
   taken and the second can't, the chain is refused for the same reason.
+  See `a_chain_ends_where_its_steps_do` and `a_chain_is_refused_if_its_second_step_is`.
 - If the first can't be taken, the chain is refused too, with one exception. The first's bad move along
   may go unnoticed if the second comes back to that level or above it. So "along -5" and then
   "along 5" is allowed at the first sibling.
+  See `a_chain_only_hides_a_move_along`.
 - Three offsets chain to the same one however they're grouped, unless a grouping is refused.
+  See `grouping_keeps_the_net_move`.
 - `whole.minus(first)` finds an offset that makes `whole` when it follows `first`, whenever there is
   one. No other does so by climbing less.
+  See `Offset.minus`.
 - Rebasing keeps every reference and its path below the parent, and so keeps their order and the
   offsets between them. It's refused exactly when a reference is outside the branch, and the refusal
   holds the first such one. A rebased span has exactly the rebased positions.
+  See `rebase`, `Span.rebased` and `rebasing_keeps_order_and_distance`.
 
-**Spans**
+**Spans** (laws/spans.stet)
 - Two spans are equal exactly when they contain the same positions.
+  See `spans_are_equal_exactly_when_their_positions_are`.
 - An intersection has exactly the positions of both spans, and a join those of either. Spans are only
   left unjoined if some position lies between them.
+  See `Span.intersect`, `Span.join`, `join_all` and `a_gap_has_a_position_in_it`.
 - A span's runs have exactly its positions, in order and with no overlap, and no list of runs with
   those positions is shorter. A heading only stands alone if the span ends inside its branch.
+  See `Span.runs` and `no_list_of_runs_is_shorter`.
 - A run's printed text, read as in the table above, names exactly the positions in the run.
+  See `Run.text`.
 
-**Edits**
+**Edits** (laws/edits.stet)
 - An edit is refused exactly for the reasons above, each with its own `EditError`.
+  See `Edit.insert`, `Edit.delete` and `Edit.move`.
 - An insert, a delete and a move each send every item where the table above says. Only a delete's own
   items are reported deleted, and only an insert's are reported new.
+  See `an_insert_makes_room`, `a_delete_closes_up`, `a_move_closes_up_and_makes_room`,
+  `moved_items_keep_their_order_and_branches` and `only_an_insert_makes_new_items`.
 - A list of edits gives each reference the same answer as its edits taken one at a time. The call is
   refused exactly when a number would pass the largest Int, and names the first such reference and
   its edit.
+  See `renumber`, `trace_back` and `references_take_edits_one_at_a_time`.
 - Different references never collide, and tracing one back gives exactly the original. Renumbering
   undoes tracing back too.
+  See `different_references_never_collide`, `tracing_back_gives_the_original` and
+  `renumbering_an_original_gives_what_was_traced`.
+
+**Renumbering a span** (laws/stretches.stet)
 - After an edit, a span has its own surviving items and those that landed inside it, and no other
   item. Nothing is left if one edit deletes every position in it, including those that the real
   outline doesn't have.
+  See `a_span_gains_only_what_is_inserted_inside_it`, `a_span_loses_only_what_is_deleted`,
+  `a_span_keeps_moved_items_and_gains_those_that_land_inside`,
+  `a_move_that_goes_nowhere_changes_nothing` and `a_span_that_is_all_deleted_leaves_nothing`.
 - A list of edits does that to each stretch, one edit at a time. The stretches are in reading order,
   with gaps between them.
+  See `Span.renumbered` and `spans_take_edits_one_at_a_time`.
 - An open-ended run stays open-ended, apart from any of its siblings that are deleted or moved.
+  See `an_open_ended_run_stays_open_ended`.
 - A span is refused if an edit pushes a stretch's first or last item past the largest Int. It's never
   refused unless a stretch's start or end has a number within that edit's count of the largest Int.
+  See `Span.renumbered` and `Edit.apply_to`.
 
 Every call finishes, and none panics. None of these rules depends on a check at run time. But your own
 code panics if it gives a position or a path a number below 1, or gives an offset an `up` that's
 negative or over 2^56. `Number.of` and `Size.of` return none for those.
 
 ## What's only tested
+These are checked on examples or generated inputs, and aren't proved:
 - The words of each refusal, which are compared in full.
 - The printed text of offsets and spans, which is read back for drawn values.
 - The printed text of an `Edit`, a `Fate` and an `Origin`.
