@@ -106,7 +106,7 @@ pub fn Span.runs(self) -> List<Run> {
 
   var runs = List<Run>(), next: Position? = @start
   while next is some(first) and is_before_end(first, @end) {
-    // The runs so far cover the span up to `next`, and each starts where the one before it ends.
+    // The runs so far cover the span up to `next`.
     invariant if next is some(position) { @start <= position }
     invariant if @end is some(end) { not is_before_end(end, next) }
     invariant every position: Position {
@@ -114,9 +114,14 @@ pub fn Span.runs(self) -> List<Run> {
         == (@start <= position and is_before_end(position, next))
     }
 
+    // Each starts where the one before it ends.
     invariant every i in 1..runs.size { runs[i - 1].span().end == runs[i].first }
     invariant if runs.last() is some(last) { last.span().end == next }
+
+    // So none of them overlap.
     invariant are_in_order(runs)
+
+    // A heading only stands alone where the span's end calls for it.
     invariant every run in runs { run.suits_end(@end) }
 
     // None of them could have been longer.
@@ -127,6 +132,7 @@ pub fn Span.runs(self) -> List<Run> {
       }
     }
 
+    // So no other list could do the work of two of them with one run.
     invariant every j in 0..runs.size {
       every i in 0..j { @keeps_apart(runs[i].first, runs[j].first) }
     }

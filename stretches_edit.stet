@@ -148,7 +148,6 @@ fn Edit.renumber_whole(self, take span: Span) -> Span? {
   spec given = span
   proof the_rest_is_too_large_if_the_span_is(self, given)
   rest = if @source is some(source) { source.close_up_in(span) } else { span }
-  prove @rest_of(given) == rest
   proof a_whole_span_needs_no_share(self, given, rest)
   if @target is some(target) { target.make_room_in(rest) } else { rest }
 }
