@@ -106,7 +106,7 @@ pub proof fn an_open_ended_run_stays_open_ended(
 
   claim if span.renumbered([change]) returns stretches { any_contains(stretches, later) }
 
-  prove span.contains_after(change, later)
+  outline.what_follows_an_item_stays_in_its_span(change, span, item, new_item, later)
 }
 
 pub proof fn spans_take_edits_one_at_a_time(span: Span, edits: [Edit], position: Position) {

@@ -38,6 +38,48 @@ proof fn a_whole_span_needs_no_share(change: Edit, span: Span, rest: Span) {
   }
 }
 
+// What follows an item in its parent's branch either followed it before the edit, or landed there.
+internal proof fn what_follows_an_item_stays_in_its_span(
+  change: Edit,
+  span: Span,
+  item: Position,
+  new_item: Position,
+  later: Position,
+) {
+  require item.parent() is some(parent) and Span.through(item, parent).is_within(span)
+  require followed(item.numbers, [change]) == :at(new_item.numbers), is_from(later, new_item)
+  require not change.takes_out(item)
+
+  claim span.contains_after(change, later)
+
+  level = item.depth() - 1
+  parent_numbers = item.numbers[..level]
+  prove relocated(item.numbers, change.source, change.target) == new_item.numbers
+  prove span.start <= item
+  prove if span.end is some(end) { item < end and not parent_numbers.is_prefix_of(end.numbers) }
+  is_moved = change.source is some(source) and source.contains_numbers(item.numbers)
+  if not is_moved and change.target is some(target) and target.contains_numbers(later.numbers) {
+    prove change.before is some(before) and is_from(before, item) and before != item
+    prove change.lands_inside(span)
+  } else {
+    prove relocated(later.numbers, change.target, change.source) is not none
+    origin = relocated(later.numbers, change.target, change.source) else []
+    prove origin.size > level and origin[..level] == parent_numbers
+    prove origin[level] >= item.numbers[level]
+    prove span.contains_numbers(origin)
+
+    // If the span's first run is taken out whole, no later sibling is left to close up.
+    if change.source is some(source)
+        and source.contains_numbers(span.start.numbers)
+        and source.first + source.count > Int.max_value() {
+      prove is_moved or not item.is_in_branch(source.parent)
+      prove is_moved or not source.shifts(origin)
+      prove fits(later.numbers)
+      prove fits(origin)
+    }
+  }
+}
+
 proof fn the_rest_is_too_large_if_the_span_is(change: Edit, span: Span) {
   spec rest = change.rest_of(span)
 
