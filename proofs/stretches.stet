@@ -60,12 +60,16 @@ internal proof fn what_follows_an_item_stays_in_its_span(
   is_moved = change.source is some(source) and source.contains_numbers(item.numbers)
   if not is_moved and change.target is some(target) and target.contains_numbers(later.numbers) {
     prove change.before is some(before) and is_from(before, item) and before != item
+
+    // It came with the edit, in front of something that followed the item.
     prove change.lands_inside(span)
   } else {
     prove relocated(later.numbers, change.target, change.source) is not none
     origin = relocated(later.numbers, change.target, change.source) else []
     prove origin.size > level and origin[..level] == parent_numbers
     prove origin[level] >= item.numbers[level]
+
+    // It followed the item already, and so was the span's.
     prove span.contains_numbers(origin)
 
     // If the span's first run is taken out whole, no later sibling is left to close up.
